@@ -1,0 +1,83 @@
+// A chant has a phrase for each half of a verse. fitting.stet says how a phrase's notes are
+// numbered.
+import json { Json }
+import ./fitting { AccentCount, LeadInCount, Shape, max_accents, max_lead_ins }
+
+// A pitch is a step of the scale, from middle C up to the top line of the treble staff.
+pub const top_pitch = 10
+pub type Pitch = Int where 0 <= it <= top_pitch
+
+// A note with a slur moves to that second pitch within its syllable.
+pub data Note is Json { pitch: Pitch, slur: Pitch? = none }
+
+pub fn Note.pitches(self) -> List<Pitch> {
+  if @slur is some(second) { [@pitch, second] } else { [@pitch] }
+}
+
+pub data Accent is Json { note: Note, following: Note }
+
+pub data Phrase is Json { reciting: Pitch, lead_ins: List<Note>, accents: List<Accent> }
+  where lead_ins.size <= max_lead_ins and 1 <= accents.size <= max_accents
+
+pub fn Phrase.shape(self) -> Shape { Shape { lead_ins: @lead_ins.size, accents: @accents.size } }
+
+pub fn Phrase.note(self, number: Int) -> Note {
+  require 0 <= number <= @shape().last_note()
+
+  match @shape().role(number) {
+    :reciting => Note { pitch: @reciting }
+    :lead_in => @lead_ins[number - 1]
+    :accent => @accents[(number - @lead_ins.size - 1) / 2].note
+    :following => @accents[(number - @lead_ins.size - 1) / 2].following
+  }
+}
+
+// A flex is the short pause in a verse of three lines.
+pub table Part | label: Str    | sign: Str {
+  flex         | "Flex"        | "†"
+  first_half   | "First half"  | "*"
+  second_half  | "Second half" | ""
+}
+
+pub data Tune is Json {
+  name: Text,
+  first_half: Phrase,
+  second_half: Phrase,
+  has_b_flat: Bool = false,
+}
+
+pub fn Tune.phrase(self, part: Part) -> Phrase {
+  match part {
+    :flex => @flex()
+    :first_half => @first_half
+    :second_half => @second_half
+  }
+}
+
+// By custom a flex falls a whole tone after its last stress, or a third if a semitone lies below.
+fn Tune.flex(self) -> Phrase {
+  reciting = @first_half.reciting
+  is_semitone_below = reciting > 0 and @semitones(reciting) - @semitones(reciting - 1) == 1
+  lower = max(reciting - if is_semitone_below { 2 } else { 1 }, 0)
+  accent = Accent { note: Note { pitch: reciting }, following: Note { pitch: lower } }
+  Phrase { reciting, lead_ins: [], accents: [accent] }
+}
+
+pub fn Tune.sounds_like(self, other: Tune) -> Bool { Tune { ..self, name: other.name } == other }
+
+const letters = ["C", "D", "E", "F", "G", "A", "B", "C", "D", "E", "F"]
+const semitones_above_c = [0, 2, 4, 5, 7, 9, 11, 12, 14, 16, 17]
+pub const b_natural = 6
+
+pub fn Tune.semitones(self, pitch: Pitch) -> Int {
+  semitones_above_c[pitch] - Int(@has_b_flat and pitch == b_natural)
+}
+
+pub fn Tune.pitch_name(self, pitch: Pitch) -> Text {
+  if @has_b_flat and pitch == b_natural { "B♭" } else { letters[pitch] }
+}
+
+// In hertz, with the A above middle C at 440.
+pub fn Tune.frequency(self, pitch: Pitch) -> F64 {
+  440.0 * 2.0.pow(F64(@semitones(pitch) - 9) / 12.0)
+}
