@@ -20,7 +20,7 @@ up-LIFT up-ON UP-right up-RIS-ing UP-roar UP-ward UT-ter-most what-EV-er WHAT-so
 where-AS where-BY WHERE-fore where-IN where-OF wher-EV-er where-WITH WHERE-with-AL who-EV-er
 WHO-so-EV-er with-IN with-OUT YES-ter-day your-SELF your-SELVES
 
-A-ged be-LOV-ed BLESS-ed CROOK-ed DOG-ged HAL-lowed HA-tred HUN-dred JAG-ged KIN-dred NA-ked RAG-ged
+A-ged be-LOV-ed BLESS-ed CROOK-ed DOG-ged HA-tred HUN-dred JAG-ged KIN-dred NA-ked RAG-ged
 RUG-ged SA-cred WICK-ed WRETCH-ed
 
 a-BO-mi-na-ble ac-CEPT-a-ble ac-KNOW-ledge AD-ver-sa-ry a-FAR AISLE A-mi-a-ble AN-chor ap-PLY A-re-a

@@ -10,7 +10,7 @@ pub data Beat { start: Int, is_stressed: Bool }
 const longest_word = 40
 
 const weak_suffixes = ["ness", "less", "ful", "ly", "ment", "ship", "hood", "ward", "some", "fold"]
-const verb_endings = ["eth", "est", "ing"]
+const verb_endings = ["eth", "est", "ing", "Ed"]
 
 // The stress comes one syllable before the first of these endings, and two before the second.
 const stress_before = [
@@ -34,7 +34,7 @@ const weak_rhymes = ["er", "e", "y", "en", "on", "el", "il", "al", "ow", "ant", 
 // Takes a word that's written as spelling.stet asks.
 pub fn beats(word: [u8]) -> List<Beat> {
   if word.size > longest_word { return by_spelling(word) }
-  lexicon.find(word) else with_ending(word) else by_spelling(word)
+  lexicon.find(word.lower_ascii()) else with_ending(word) else by_spelling(word)
 }
 
 fn with_ending(word: [u8]) -> List<Beat>? {

@@ -1,0 +1,103 @@
+// Divides a line into syllables, each with an estimate of its stress.
+import json { Json }
+import unicode
+import ./english/rhythm { Step }
+import ./english/words
+import ./verses { Line, Word }
+
+// Which word of which line, both counted from 0.
+pub data Spot is Json { line: Int, word: Int }
+
+// A syllable is the letters `from..to` of a word, and `vowel` is the one at its heart.
+pub data Syllable { spot: Spot, from: Int, to: Int, vowel: Int, text: Text, seems_stressed: Bool }
+  where from <= vowel < to
+
+// The letters at which syllables begin, for the words that have been divided by hand.
+pub type Divisions = Map<Text, List<Int>>
+
+const acute = '\u{301}'
+const grave = '\u{300}'
+const diaeresis = '\u{308}'
+
+pub fn of_line(line: Line, line_index: Int, divisions: Divisions) -> List<Syllable> {
+  var syllables = List<Syllable>(), steps = List<Step>()
+  for index, word in line.words {
+    key = word.key()
+    found = of_word(word, Spot { line: line_index, word: index }, divisions.get(key))
+    is_in_doubt = found.size == 1 and not has_mark(key, acute)
+    for syllable in found {
+      steps.push(Step {
+        word: if is_in_doubt { key } else { "" },
+        is_stressed: syllable.seems_stressed,
+        is_before_pause: not word.after.is_blank(),
+      })
+    }
+
+    syllables.append(found)
+  }
+
+  for at, is_stressed in rhythm.stresses(steps) { syllables[at].seems_stressed = is_stressed }
+  syllables
+}
+
+fn of_word(word: Word, spot: Spot, division: read List<Int>?) -> List<Syllable> {
+  spelling = word.letters.map(letter => plain_letter(letter))
+  beats = words.beats(spelling)
+
+  // A typed acute accent marks the stress, as it does in many psalters.
+  var stressed = positions(word.letters.size).filter(at => has_mark(word.letters[at], acute))
+  if stressed.is_empty() {
+    for i, beat in beats {
+      if beat.is_stressed {
+        stressed.push(vowel_in(spelling, beat.start, beats.get(i + 1)?.start else spelling.size))
+      }
+    }
+  }
+
+  pieces = cut(word.letters, division else beats.map(beat => beat.start))
+  pieces.map(piece => Syllable {
+    spot,
+    from: piece.from,
+    to: piece.to,
+    vowel: vowel_in(spelling, piece.from, piece.to),
+    text: word.letters[piece.from..piece.to].join(""),
+    seems_stressed: stressed.any(at => piece.from <= at < piece.to),
+  })
+}
+
+fn positions(count: Size) -> List<Int> { List.filled_by(count, at => at) }
+
+data Piece { from: Int, to: Int }
+
+// However wrong `starts` may be, each letter is in just one piece, and they stay in order.
+fn cut(letters: [Text], starts: [Int]) -> List<Piece> {
+  claim every piece in result { piece.from < piece.to }
+  claim every i in 1..result.size { result[i].from == result[i - 1].to }
+  claim (result.first()?.from else 0) == 0 and (result.last()?.to else 0) == letters.size
+
+  var pieces = List<Piece>(), from = 0
+  for to in 1..=letters.size {
+    if to == letters.size or starts.has(to) {
+      pieces.push(Piece { from, to })
+      from = to
+    }
+  }
+
+  pieces
+}
+
+fn vowel_in(spelling: [u8], from: Int, to: Int) -> Int {
+  from + (spelling[from..to].find_where(letter => "aeiouyE".has(letter)) else 0)
+}
+
+// Spells a letter as english/spelling.stet asks. One from another alphabet counts as a consonant.
+fn plain_letter(letter: Str) -> u8 {
+  if letter is "'" | "’" { return '\'' }
+  base = unicode.nfd(letter).lower_ascii()[0]
+  if base == 'e' and (has_mark(letter, grave) or has_mark(letter, diaeresis)) { return 'E' }
+  if base is 'a'..='z' { base } else { 'k' }
+}
+
+fn has_mark(letters: Str, mark: Char) -> Bool {
+  letters.size > 1 and unicode.nfd(letters).chars.any(c => c == mark)
+}
