@@ -1,0 +1,103 @@
+// A psalm's words, with the corrections that have been made to them. Nothing here knows of a tune,
+// and only this file can change a correction.
+import json { Json }
+import ./matching { Context }
+import ./syllables { Divisions, Spot, Syllable }
+import ./verses { Line }
+
+// A correction belongs to a letter, so it outlasts a change in how its word is divided.
+data Correction is Json { spot: Spot, letter: Int, is_stressed: Bool }
+
+// A correction whose word has been deleted, which waits in case the word comes back.
+data Waiting is Json { context: Context, letter: Int, is_stressed: Bool }
+
+const max_waiting = 500
+
+pub type Lyrics {
+  pub readonly text: Text = "",
+  pub readonly divisions: Divisions = Map(),
+  corrections: List<Correction> = [],
+  waiting: List<Waiting> = [],
+}
+
+pub Lyrics is Json
+
+pub fn Lyrics.new(text: Str) -> Lyrics { Lyrics { text } }
+
+fn Correction.is_on(self, syllable: Syllable) -> Bool {
+  @spot == syllable.spot and syllable.from <= @letter < syllable.to
+}
+
+pub fn Lyrics.is_corrected(self, syllable: Syllable) -> Bool {
+  @corrections.any(it => it.is_on(syllable))
+}
+
+pub fn Lyrics.is_stressed(self, syllable: Syllable) -> Bool {
+  if not @is_corrected(syllable) { return syllable.seems_stressed }
+  @corrections.any(it => it.is_on(syllable) and it.is_stressed)
+}
+
+pub fn Lyrics.correction_count(self) -> Int { @corrections.size }
+
+// Going back to the estimate takes the correction away.
+pub fn Lyrics.flip_stress(edit self, syllable: Syllable) {
+  claim @is_stressed(syllable) != (old self).is_stressed(syllable)
+  claim every other: Syllable {
+    if are_apart(syllable, other) { @is_stressed(other) == (old self).is_stressed(other) }
+  }
+
+  claim @text == old @text and identical(@divisions, old @divisions)
+
+  is_stressed = not @is_stressed(syllable)
+  @corrections.retain(it => not it.is_on(syllable))
+  if is_stressed != syllable.seems_stressed {
+    @corrections.push(Correction { spot: syllable.spot, letter: syllable.vowel, is_stressed })
+  }
+}
+
+spec fn are_apart(a: Syllable, b: Syllable) -> Bool {
+  a.spot != b.spot or a.to <= b.from or b.to <= a.from
+}
+
+pub fn Lyrics.forget_corrections(edit self) {
+  @corrections.clear()
+  @waiting.clear()
+}
+
+// Divides a word wherever it appears, or with none goes back to the estimate.
+pub fn Lyrics.divide(edit self, key: Str, starts: List<Int>?) {
+  claim @text == old @text and @corrections == old @corrections
+
+  if starts is some(chosen) { @divisions[key] = chosen } else { _ = @divisions.swap_remove(key) }
+}
+
+// Replaces the text, and has each correction follow its word.
+pub fn Lyrics.retype(edit self, text: Str) {
+  claim @text == text
+
+  words = matching.between(keys_of(@text), keys_of(text))
+  gone = Set.of(words.removed.values())
+  @waiting.retain(it => not gone.has(it.context))
+  for correction in replace(edit @corrections, []) {
+    if words.kept.get(correction.spot) is some(spot) {
+      @corrections.push(Correction { ..correction, spot })
+    } else if words.removed.get(correction.spot) is some(context) {
+      @waiting.push(Waiting {
+        context,
+        letter: correction.letter,
+        is_stressed: correction.is_stressed,
+      })
+    }
+  }
+
+  for it in @waiting {
+    spot = words.added.get(it.context) else continue
+    @corrections.push(Correction { spot, letter: it.letter, is_stressed: it.is_stressed })
+  }
+
+  @waiting.retain(it => not words.added.has(it.context))
+  @waiting.remove_range(0, max(@waiting.size - max_waiting, 0))
+  @text = text
+}
+
+fn keys_of(text: Str) -> List<List<Text>> { verses.lines(text).map(line => line.keys()) }

@@ -1,0 +1,85 @@
+fn Lyrics.syllables(self) -> List<Syllable> {
+  var all = List<Syllable>()
+  for index, line in verses.lines(@text) { all.append(syllables.of_line(line, index, @divisions)) }
+  all
+}
+
+// Lists the corrected syllables as "line:word:syllable".
+fn Lyrics.corrected(self) -> Text {
+  @syllables()
+    .filter(it => @is_corrected(it))
+    .map(it => "{it.spot.line}:{it.spot.word}:{it.text}")
+    .join(" ")
+}
+
+fn flipped(text: Str, at: Int) -> Lyrics {
+  var lyrics = Lyrics(text)
+  lyrics.flip_stress(lyrics.syllables()[at])
+  lyrics
+}
+
+// Where the correction to the syllable `at` has got to after each of the edits.
+fn followed(text: Str, at: Int, edits: [Str]) -> List<Text> {
+  var lyrics = flipped(text, at), places = List<Text>()
+  for edited in edits {
+    lyrics.retype(edited)
+    places.push(lyrics.corrected())
+  }
+
+  places
+}
+
+test "a second flip takes the correction away" {
+  var lyrics = flipped("my shepherd", 2)
+  expect lyrics.syllables().map(it => lyrics.is_stressed(it)) == [false, true, true]
+  lyrics.flip_stress(lyrics.syllables()[2])
+  expect lyrics == Lyrics("my shepherd")
+}
+
+test "a correction follows its word as others are typed around it" {
+  edits = ["O Lord, MY God!", "Hear\n\nO Lord, my God", "Hear\n\nO Lord\nmy God", "my God"]
+  expect followed("Lord my God", 1, edits) == ["0:2:MY", "1:2:my", "2:0:my", "0:0:my"]
+}
+
+test "a correction comes back with a word that was mistyped, or cut and pasted" {
+  expect followed("my shepherd", 2, ["my shepherdd", "my shepherd"]) == ["", "0:1:herd"]
+  expect followed("in him\nfor ever", 1, ["for ever", "for ever\nin him"]) == ["", "1:1:him"]
+  expect followed("in him\nfor ever", 1, ["for ever\nin him"]) == ["1:1:him"]
+}
+
+test "a correction stays in its own line of a refrain" {
+  refrain = "for ever\nfor ever"
+  expect followed(refrain, 3, ["", refrain]) == ["", "1:0:for"]
+  expect followed(refrain, 3, ["for ever more\nfor ever"]) == ["1:0:for"]
+  expect followed(refrain, 0, ["for ever more\nfor ever"]) == ["0:0:for"]
+  expect followed(refrain, 0, ["for ever\nfor ever more"]) == ["0:0:for"]
+  expect followed("the Lord", 0, ["the\nthe Lord", "then\nthe Lord"]) == ["1:0:the", "1:0:the"]
+}
+
+test "a correction doesn't stray into another psalm" {
+  expect followed("praise the Lord", 1, ["lift up the gates"]) == [""]
+}
+
+test "a correction outlasts a new division of its word" {
+  var lyrics = flipped("O heaven", 2)
+  lyrics.divide("heaven", [0, 4])
+  expect lyrics.corrected() == "0:1:en"
+  lyrics.divide("heaven", [0])
+  lyrics.divide("heaven", none)
+  expect lyrics.corrected() == "0:1:ven"
+}
+
+test "typing a line, a letter at a time, leaves other lines' corrections" (
+  picks: List<u8>,
+  place: u8,
+) {
+  lines = ["praise the Lord", "the Lord is king", "praise him"]
+  at = Int(place) % 4
+  var lyrics = flipped(lines.join("\n"), 3), typed = "O "
+  words = picks.map(pick => ["praise ", "the ", "Lord ", "is ", "king "][Int(pick) % 5])
+  for letter in words[..min(words.size, 8)].join("").chars {
+    typed.push_char(letter)
+    lyrics.retype("{lines[..at].join("\n")}\n{typed}\n{lines[at..].join("\n")}")
+    expect lyrics.corrected() == if at <= 1 { "2:0:the" } else { "1:0:the" }
+  }
+}

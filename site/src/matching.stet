@@ -1,0 +1,102 @@
+// Works out what became of each word when a text was edited.
+import diff { ItemChange }
+import json { Json }
+import ./syllables { Spot }
+
+// A word and its neighbors in its line, by which it's known if it's typed or pasted back.
+// `repeat` tells apart those that are otherwise alike, as in a refrain.
+pub data Context is Json { before: Text, word: Text, after: Text, repeat: Int = 0 }
+
+pub data Matching {
+  kept: Map<Spot, Spot> = Map(),
+  removed: Map<Spot, Context> = Map(),
+  added: Map<Context, Spot> = Map(),
+}
+
+data Placed { spot: Spot, context: Context }
+
+// Takes each text as lines of words. Whole lines are matched first, so that typing in one line
+// can't disturb another that has some of the same words.
+pub fn between(earlier: [List<Text>], later: [List<Text>]) -> Matching {
+  var matching = Matching {}, gone = List<Placed>(), come = List<Placed>()
+  for change in changes(earlier, later) {
+    match change {
+      :same(from, to) => for word in 0..earlier[from].size {
+        matching.kept[Spot { line: from, word }] = Spot { line: to, word }
+      }
+      :removed(line) => gone.append(placed(earlier[line], line))
+      :added(line) => come.append(placed(later[line], line))
+    }
+  }
+
+  matching.match_words(gone, come)
+  matching
+}
+
+// An edit is made in one place, so whatever is the same at either end hasn't moved. Left to itself,
+// a diff may pair one line of a refrain with another.
+fn changes<T: Key>(earlier: [T], later: [T]) -> List<ItemChange> {
+  shorter = min(earlier.size, later.size)
+  var head = 0, tail = 0
+  while head < shorter and earlier[head] == later[head] { head += 1 }
+  while head + tail < shorter and earlier[earlier.size - 1 - tail] == later[later.size - 1 - tail] {
+    tail += 1
+  }
+
+  (earlier_end, later_end) = (earlier.size - tail, later.size - tail)
+
+  var found = List.filled_by(head, at => ItemChange.same(at, at))
+  for change in diff.items(earlier[head..earlier_end], later[head..later_end]) {
+    found.push(match change {
+      :same(from, to) => :same(head + from, head + to)
+      :removed(from) => :removed(head + from)
+      :added(to) => :added(head + to)
+    })
+  }
+
+  found + List.filled_by(tail, at => ItemChange.same(earlier_end + at, later_end + at))
+}
+
+fn placed(words: [Text], line: Int) -> List<Placed> {
+  List.filled_by(words.size, at => Placed {
+    spot: Spot { line, word: at },
+    context: Context {
+      before: words.get(at - 1) else "",
+      word: words[at],
+      after: words.get(at + 1) else "",
+    },
+  })
+}
+
+fn Matching.match_words(edit self, gone: [Placed], come: [Placed]) {
+  var removed = List<Placed>(), added = List<Placed>()
+  for change in changes(gone.map(it => it.context.word), come.map(it => it.context.word)) {
+    match change {
+      :same(from, to) if shares_neighbor(gone[from].context, come[to].context) =>
+        @kept[gone[from].spot] = come[to].spot
+      :same(from, to) => {
+        removed.push(gone[from])
+        added.push(come[to])
+      }
+      :removed(from) => removed.push(gone[from])
+      :added(to) => added.push(come[to])
+    }
+  }
+
+  @removed = Map.of(numbered(removed), it => (it.spot, it.context))
+  @added = Map.of(numbered(added), it => (it.context, it.spot))
+}
+
+// Without this, a "the" in a newly pasted psalm would pass for a "the" of the old one.
+fn shares_neighbor(a: Context, b: Context) -> Bool { a.before == b.before or a.after == b.after }
+
+fn numbered(take words: List<Placed>) -> List<Placed> {
+  var seen = Map<Context, Int>()
+  for edit word in words {
+    edit count = seen.get_or_insert(word.context, 0)
+    word.context.repeat = count
+    count += 1
+  }
+
+  words
+}
