@@ -1,0 +1,110 @@
+// Pointing is the marking of a psalm for chanting. This file joins the words to the tune.
+import ./fitting { Role, Shape, Span }
+import ./lyrics { Lyrics }
+import ./syllables { Syllable }
+import ./tune { Phrase, Pitch, Tune }
+import ./verses { Line }
+
+// A line as it's spoken, before any tune is chosen.
+pub data Spoken {
+  line: Line,
+  syllables: List<Syllable>,
+  stresses: List<Bool>,
+  corrected: List<Bool>,
+} where stresses.size == syllables.size and corrected.size == syllables.size
+
+pub fn speak(lyrics: Lyrics) -> List<Spoken> {
+  claim every spoken in result {
+    every i, syllable in spoken.syllables { spoken.stresses[i] == lyrics.is_stressed(syllable) }
+  }
+
+  var lines = List<Spoken>()
+  for index, line in verses.lines(lyrics.text) {
+    found = syllables.of_line(line, index, lyrics.divisions)
+    stresses = found.map(it => lyrics.is_stressed(it))
+    corrected = found.map(it => lyrics.is_corrected(it))
+    lines.push(Spoken { line, syllables: found, stresses, corrected })
+  }
+
+  lines
+}
+
+// What one syllable is sung to. `note` is the number of its first note in the phrase.
+pub data Sung { note: Int, role: Role, pitches: List<Pitch> } where pitches.size > 0
+
+// `turn` is the syllable at which the line leaves its reciting note.
+pub data Pointed { spoken: Spoken, sung: List<Sung>, turn: Int?, is_too_short: Bool }
+
+pub fn point(spoken: Spoken, tune: Tune) -> Pointed {
+  spec chant = tune.phrase(spoken.line.part)
+
+  // Whatever the tune, the words and their stresses are those that were given.
+  claim identical(result.spoken, spoken)
+
+  // Every syllable is sung, the notes never go backward, and accents fall on stresses.
+  claim result.sung.size == spoken.syllables.size
+  claim every i, sung in result.sung {
+    0 <= sung.note <= chant.shape().last_note()
+      and sung.role == chant.shape().role(sung.note)
+      and sung.pitches[0] == chant.note(sung.note).pitch
+      and (sung.role is not :accent or spoken.stresses[i])
+  }
+
+  claim every i in 1..result.sung.size { result.sung[i - 1].note <= result.sung[i].note }
+
+  // A line that isn't flagged has lost no note from the start of its ending.
+  claim result.is_too_short == (result.sung.is_empty() or result.sung[0].note > 1)
+
+  // The mark is on the first syllable that has any pitch but the reciting note's.
+  claim every i in 0..(result.turn else result.sung.size) {
+    stays_on(chant.reciting, result.sung[i])
+  }
+
+  claim if result.turn is some(i) { not stays_on(chant.reciting, result.sung[i]) }
+
+  phrase = tune.phrase(spoken.line.part)
+  spans = fitting.fit(spoken.stresses, phrase.shape())
+  sung =
+    List.filled_by(spans.size, i => sing(phrase, spans[i], is_shared: spans.get(i + 1) == spans[i]))
+  Pointed {
+    spoken,
+    sung,
+    turn: sung.find_where(it => it.pitches.any(pitch => pitch != phrase.reciting)),
+    is_too_short: phrase.shape().is_too_long_for(spoken.stresses),
+  }
+}
+
+spec fn stays_on(reciting: Pitch, sung: Sung) -> Bool {
+  every pitch in sung.pitches { pitch == reciting }
+}
+
+// Of the syllables that share a note, only the last sings its slur.
+fn sing(phrase: Phrase, span: Span, is_shared: Bool) -> Sung {
+  note = phrase.note(span.first)
+  var pitches: List<Pitch> = if is_shared { [note.pitch] } else { note.pitches() }
+  if span.last > span.first {
+    for pitch in phrase.note(span.last).pitches() {
+      if pitches.last() != pitch { pitches.push(pitch) }
+    }
+  }
+
+  Sung { note: span.first, role: phrase.shape().role(span.first), pitches }
+}
+
+pub fn count_too_short(lines: [Spoken], tune: Tune) -> Int {
+  lines.count(it => tune.phrase(it.line.part).shape().is_too_long_for(it.stresses))
+}
+
+// Says what a line that's too short is lacking.
+pub fn shortfall(spoken: Spoken, shape: Shape) -> Text {
+  stresses = spoken.stresses.count(is_stressed => is_stressed)
+  if stresses < shape.accents {
+    return "Too short: the tune needs {shape.accents.with_noun("stress", "stresses")}, and this line has {stresses}."
+  }
+
+  spans = fitting.fit(spoken.stresses, shape)
+  accent = spans.find_where(span => shape.role(span.first) is :accent)
+    else panic("a stress gets an accent")
+  needed = shape.lead_ins.with_noun("syllable", "syllables")
+  "Too short: the tune needs {needed} before “{spoken.syllables[accent].text}”, and this line has {accent}."
+}
