@@ -33,7 +33,13 @@ pub fn speak(lyrics: Lyrics) -> List<Spoken> {
 pub data Sung { note: Int, role: Role, pitches: List<Pitch> } where pitches.size > 0
 
 // `turn` is the syllable at which the line leaves its reciting note.
-pub data Pointed { spoken: Spoken, sung: List<Sung>, turn: Int?, is_too_short: Bool }
+pub data Pointed {
+  spoken: Spoken,
+  reciting: Pitch,
+  sung: List<Sung>,
+  turn: Int?,
+  is_too_short: Bool,
+}
 
 pub fn point(spoken: Spoken, tune: Tune) -> Pointed {
   spec chant = tune.phrase(spoken.line.part)
@@ -68,6 +74,7 @@ pub fn point(spoken: Spoken, tune: Tune) -> Pointed {
     List.filled_by(spans.size, i => sing(phrase, spans[i], is_shared: spans.get(i + 1) == spans[i]))
   Pointed {
     spoken,
+    reciting: phrase.reciting,
     sung,
     turn: sung.find_where(it => it.pitches.any(pitch => pitch != phrase.reciting)),
     is_too_short: phrase.shape().is_too_long_for(spoken.stresses),
@@ -107,4 +114,30 @@ pub fn shortfall(spoken: Spoken, shape: Shape) -> Text {
     else panic("a stress gets an accent")
   needed = shape.lead_ins.with_noun("syllable", "syllables")
   "Too short: the tune needs {needed} before “{spoken.syllables[accent].text}”, and this line has {accent}."
+}
+
+pub type Move = up | down
+
+// How the pitch moves into a syllable and within it, for the arrows over it.
+pub fn Pointed.moves(self, at: Int) -> List<Move> {
+  var moves = List<Move>()
+  var previous = if at == 0 { @reciting } else { @sung[at - 1].last_pitch() }
+  for pitch in @sung[at].pitches {
+    if pitch != previous {
+      moves.push(if pitch > previous { :up } else { :down })
+    }
+
+    previous = pitch
+  }
+
+  moves
+}
+
+fn Sung.last_pitch(self) -> Pitch { @pitches[@pitches.size - 1] }
+
+// The positions of each word's syllables.
+pub fn Spoken.by_word(self) -> List<List<Int>> {
+  var words = List.filled(@line.words.size, List<Int>())
+  for at, syllable in @syllables { words[syllable.spot.word].push(at) }
+  words
 }

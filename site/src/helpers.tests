@@ -1,0 +1,24 @@
+// Steps and questions that the page tests share.
+import test_tabs { BrowserTab, css, open_tab }
+
+pub fn open_with(words: Str) -> BrowserTab {
+  tab = open_tab("/")
+  tab.type("Words of the psalm", words)
+  tab
+}
+
+pub fn click_syllable(tab: BrowserTab, line: Int, at: Int) {
+  tab.click(css("#syllable-{line}-{at}"))
+}
+
+pub fn accented(tab: BrowserTab) -> List<Text> { tab.texts(css(".accent .letters")) }
+
+pub fn lead_ins(tab: BrowserTab) -> List<Text> { tab.texts(css(".lead_in .letters")) }
+
+pub fn turns(tab: BrowserTab) -> List<Text> { tab.texts(css(".turn .letters")) }
+
+pub fn stressed(tab: BrowserTab) -> List<Text> {
+  tab.texts(css(".syllable[aria-pressed=true] .letters"))
+}
+
+pub fn corrected(tab: BrowserTab) -> List<Text> { tab.texts(css(".corrected .letters")) }

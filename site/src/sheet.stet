@@ -1,0 +1,31 @@
+// The marked psalm, which is both where stresses are corrected and what's printed.
+import ./desk
+import ./sheet_line { SheetLine }
+
+pub view Sheet() {
+  <article class="sheet" aria-label="Marked psalm">
+    <header>
+      <h2>{desk.psalm.heading()}</h2>
+      <p class="tune-name">{desk.psalm.tune.name}</p>
+    </header>
+    if desk.pointed.is_empty() {
+      <p class="blank">"Type or paste the words of a psalm, and they’ll be marked here."</p>
+    } else {
+      <div class="lines">
+        for index, pointed in desk.pointed key index {
+          <SheetLine pointed={pointed} index={index}/>
+        }
+      </div>
+      <Key/>
+    }
+  </article>
+}
+
+view Key() {
+  <footer class="key">
+    <span><span class="bar"></span>"Leave the reciting note"</span>
+    <span><i>"Italic"</i>" Lead-in note"</span>
+    <span><b>"Bold"</b>" Accented note"</span>
+    <span><span class="sign">"*"</span>" Pause"</span>
+  </footer>
+}

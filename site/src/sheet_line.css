@@ -1,0 +1,69 @@
+.line {
+  display: grid;
+  grid-template-columns: 1.7em minmax(0, 1fr);
+  align-items: baseline;
+  break-inside: avoid;
+}
+
+.line:not(.second_half) { break-after: avoid }
+.second_half { margin-bottom: 0.3em }
+.opens-stanza:not(:first-child) { margin-top: 1em }
+.verse-number { color: var(--rubric); font-size: 0.7em; align-self: start; margin-top: 1.3em }
+
+/* What wraps hangs further in than a second half does, so that the two can't be confused. */
+.words { display: flex; flex-wrap: wrap; align-items: end; padding-left: 2.2em }
+.word { display: flex; flex-wrap: wrap; align-items: end }
+.word:first-child { margin-left: -2.2em }
+.second_half .word:first-child { margin-left: -1.1em }
+.spaced { margin-right: 0.27em }
+.sign { margin-left: 0.35em; padding-bottom: 0.14em; color: var(--rubric) }
+
+.syllable {
+  display: grid;
+  justify-items: center;
+  gap: 0;
+  min-height: 0;
+  padding: 0 0 0.14em;
+  border-radius: 3px;
+  background: none;
+  color: inherit;
+  font: inherit;
+  cursor: pointer;
+}
+
+.syllable:hover { background: var(--wash) }
+.text { overflow-wrap: anywhere }
+.accent .letters { font-weight: 700 }
+.lead_in .letters { font-style: italic }
+.continues .text::after { content: "·" / ""; color: var(--faint); margin: 0 0.02em }
+.turn .text { margin-left: 0.08em; padding-left: 0.24em; border-left: 2px solid var(--rubric) }
+
+.arrows { display: flex; align-items: end; gap: 0.1em; height: 0.62em }
+.arrows svg { width: 0.46em; height: 0.46em; fill: none; stroke: var(--rubric); stroke-width: 1.5; stroke-linecap: round; stroke-linejoin: round }
+
+.flag {
+  grid-column: 2;
+  justify-self: start;
+  margin: 0.2em 0 0.3em;
+  padding: 0.25em 0.7em;
+  border-radius: 4px;
+  background: var(--wash);
+  color: var(--caution);
+  font: 0.8rem/1.4 var(--font-sans);
+}
+
+/* The stresses are the editor's pencil marks, and aren't for the congregation. */
+@media screen {
+  .letters { position: relative }
+
+  :is([aria-pressed="true"], .corrected) .letters::after {
+    content: "";
+    position: absolute;
+    inset: auto calc(50% - 0.3em) -0.1em;
+    border-bottom: 2px solid color-mix(in srgb, var(--faint) 65%, transparent);
+  }
+
+  .corrected .letters { color: var(--pencil) }
+  .corrected .letters::after { border-color: var(--pencil) }
+  .corrected[aria-pressed="false"] .letters::after { content: none }
+}

@@ -1,0 +1,28 @@
+import ./desk
+
+pub view WordsPanel() {
+  <div class="words-panel">
+    <label>"Title" <input value={desk.psalm.title} on.input={desk.retitle(value)}/></label>
+    <label class="text">
+      "Words of the psalm"
+      <textarea
+        spellcheck="false"
+        placeholder="One half of a verse on each line"
+        value={desk.psalm.lyrics.text}
+        on.input={desk.retype(value)}
+      ></textarea>
+    </label>
+    <details>
+      <summary>"How the lines are read"</summary>
+      <ul>
+        <li>
+          "Lines go in pairs, one for each half of the tune. A blank line starts a new stanza."
+        </li>
+        <li>"A stanza with an odd line ends in a verse of three, whose first line dips at a †."</li>
+        <li>"To choose for yourself, end a first half with * and a dipping line with † or +."</li>
+        <li>"A number at the start of a line isn’t sung."</li>
+        <li>"Write crownèd to sound an e, heav’n to drop one, and presént to place a stress."</li>
+      </ul>
+    </details>
+  </div>
+}
