@@ -50,9 +50,19 @@
 .side {
   display: flex;
   flex-direction: column;
-  gap: 1rem;
-  padding: 1rem 1.25rem;
   background: var(--background);
+}
+
+.side [role="tablist"] { flex: none; margin: 0; padding: 0.4rem 1.25rem 0 }
+
+.panel {
+  display: flex;
+  flex: 1;
+  flex-direction: column;
+  max-height: 24rem;
+  margin: 0;
+  padding: 1rem 1.25rem;
+  overflow-y: auto;
 }
 
 .lectern {
@@ -68,6 +78,7 @@
   }
 
   .top-bar { grid-column: 1 / -1 }
-  .side { overflow-y: auto; border-right: 1px solid var(--border) }
+  .side { border-right: 1px solid var(--border) }
+  .panel { max-height: none }
   .lectern { overflow-y: auto; position: relative }
 }

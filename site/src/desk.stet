@@ -2,6 +2,7 @@
 import ./pointing
 import ./samples
 import ./syllables { Syllable }
+import ./tune { Tune }
 
 pub var psalm = samples.first()
 
@@ -14,3 +15,5 @@ pub fn retitle(title: Str) { @psalm.title = title }
 pub fn retype(text: Str) { @psalm.lyrics.retype(text) }
 
 pub fn flip_stress(syllable: Syllable) { @psalm.lyrics.flip_stress(syllable) }
+
+pub fn choose_tune(tune: Tune) { @psalm.retune(tune) }

@@ -11,6 +11,7 @@
 header { margin-bottom: 0.9em; text-align: center }
 h2 { margin: 0; font-size: 1.7em; font-weight: 400; letter-spacing: 0.02em; overflow-wrap: anywhere }
 .tune-name { margin: 0.2em 0 0; color: var(--rubric); font-size: 0.85em; font-style: italic; overflow-wrap: anywhere }
+.tune { max-width: 24em; margin: 0.2em auto 0; --staff: 3em }
 .blank { padding: 3em 1em; color: var(--faint); font-style: italic; text-align: center }
 
 .key {

@@ -1,12 +1,14 @@
 // The marked psalm, which is both where stresses are corrected and what's printed.
 import ./desk
 import ./sheet_line { SheetLine }
+import ./staff { TuneStaff }
 
 pub view Sheet() {
   <article class="sheet" aria-label="Marked psalm">
     <header>
       <h2>{desk.psalm.heading()}</h2>
       <p class="tune-name">{desk.psalm.tune.name}</p>
+      <div class="tune"><TuneStaff tune={desk.psalm.tune}/></div>
     </header>
     if desk.pointed.is_empty() {
       <p class="blank">"Type or paste the words of a psalm, and they’ll be marked here."</p>

@@ -81,3 +81,21 @@ pub fn Tune.pitch_name(self, pitch: Pitch) -> Text {
 pub fn Tune.frequency(self, pitch: Pitch) -> F64 {
   440.0 * 2.0.pow(F64(@semitones(pitch) - 9) / 12.0)
 }
+
+pub fn Tune.note_name(self, note: Note) -> Text {
+  note.pitches().map(pitch => @pitch_name(pitch)).join("–")
+}
+
+// The tune in words, for someone who can't see its staff.
+pub fn Tune.spelled_out(self) -> Text {
+  halves = [@first_half, @second_half].map(phrase => {
+    ending = List.filled_by(phrase.shape().last_note(), at => {
+      name = @note_name(phrase.note(at + 1))
+      if phrase.shape().role(at + 1) is :accent { "accented {name}" } else { name }
+    })
+
+    "Recite on {@pitch_name(phrase.reciting)}, then {ending.join(", ")}."
+  })
+
+  halves.join(" ")
+}
