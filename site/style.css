@@ -33,6 +33,7 @@
   margin: 0 auto 0 0;
   font-size: 1.25rem;
   font-weight: 500;
+  letter-spacing: 0;
 }
 
 .initial {
@@ -66,7 +67,8 @@
 }
 
 .lectern {
-  padding: 0 clamp(0.5rem, 2.5vw, 2rem) 2rem;
+  --gutter: clamp(0.5rem, 2.5vw, 2rem);
+  padding: 0 var(--gutter) 2rem;
   background: var(--table);
 }
 
@@ -81,4 +83,12 @@
   .side { border-right: 1px solid var(--border) }
   .panel { max-height: none }
   .lectern { overflow-y: auto; position: relative }
+}
+
+@page { margin: 18mm }
+
+@media print {
+  :root { --paper: #fff; --ink: #000 }
+  .top-bar, .side { display: none }
+  .lectern { padding: 0; background: none }
 }

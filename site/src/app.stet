@@ -1,5 +1,7 @@
+import icons { Icon }
 import widgets/tabs
 import ./sheet { Sheet }
+import ./sheet_tools { SheetTools }
 import ./tune_list { TuneList }
 import ./words_panel { WordsPanel }
 
@@ -12,9 +14,10 @@ view Page() {
   <div class="app">
     <header class="top-bar">
       <h1><span class="initial" aria-hidden="true">"Ps"</span>"Psalms Marked for Chanting"</h1>
+      <button class="primary" on.click={Window.print()}><Icon name={icons.printer}/>"Print"</button>
     </header>
     <Side/>
-    <main class="lectern"><Sheet/></main>
+    <main class="lectern"><SheetTools/><Sheet/></main>
   </div>
 }
 

@@ -30,3 +30,12 @@ h2 { margin: 0; font-size: 1.7em; font-weight: 400; letter-spacing: 0.02em; over
 .key :is(b, i) { color: var(--ink) }
 .bar { margin-right: 0.5em; border-left: 2px solid var(--rubric) }
 .sign { color: var(--rubric) }
+
+.size-small { font-size: 1.1rem }
+.size-large { font-size: 1.65rem }
+
+@media print {
+  .sheet { max-width: none; padding: 0; background: none; box-shadow: none; font-size: 13pt }
+  .size-small { font-size: 11pt }
+  .size-large { font-size: 18pt }
+}

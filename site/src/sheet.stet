@@ -1,10 +1,11 @@
 // The marked psalm, which is both where stresses are corrected and what's printed.
 import ./desk
+import ./settings
 import ./sheet_line { SheetLine }
 import ./staff { TuneStaff }
 
 pub view Sheet() {
-  <article class="sheet" aria-label="Marked psalm">
+  <article class="sheet size-{settings.size.name}" aria-label="Marked psalm">
     <header>
       <h2>{desk.psalm.heading()}</h2>
       <p class="tune-name">{desk.psalm.tune.name}</p>
@@ -29,5 +30,12 @@ view Key() {
     <span><i>"Italic"</i>" Lead-in note"</span>
     <span><b>"Bold"</b>" Accented note"</span>
     <span><span class="sign">"*"</span>" Pause"</span>
+    if desk.spoken.any(it => it.line.part is :flex) {
+      tune = desk.psalm.tune
+      <span>
+        <span class="sign">"†"</span>
+        " Dip to {tune.note_name(tune.phrase(:flex).accents[0].following)}, and go on"
+      </span>
+    }
   </footer>
 }

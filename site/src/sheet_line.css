@@ -21,6 +21,7 @@
 .syllable {
   display: grid;
   justify-items: center;
+  scroll-margin: 6rem 0 3rem;
   gap: 0;
   min-height: 0;
   padding: 0 0 0.14em;
@@ -40,6 +41,16 @@
 
 .arrows { display: flex; align-items: end; gap: 0.1em; height: 0.62em }
 .arrows svg { width: 0.46em; height: 0.46em; fill: none; stroke: var(--rubric); stroke-width: 1.5; stroke-linecap: round; stroke-linejoin: round }
+
+/* The gaps between words move inside their syllables, so that the staff has no breaks. */
+.with-notes .words { padding-left: 1.1em }
+.with-notes .word { align-items: start; margin: 0 }
+.with-notes .word:first-child { margin-left: -1.1em }
+.with-notes .syllable { padding-bottom: 0.3em }
+.with-notes .text { padding-inline: 0.16em }
+.with-notes .continues .text { padding-right: 0 }
+.with-notes .continues .text::after { content: "-" / ""; margin: 0 0 0 0.16em }
+.with-notes .sign { align-self: end; margin-left: 0.1em; padding-bottom: 0.3em }
 
 .flag {
   grid-column: 2;
@@ -66,4 +77,11 @@
   .corrected .letters { color: var(--pencil) }
   .corrected .letters::after { border-color: var(--pencil) }
   .corrected[aria-pressed="false"] .letters::after { content: none }
+}
+
+@media print {
+  /* A word that stays on the reciting note is easier to read whole. */
+  .line:not(.with-notes) .reciting.continues:has(+ .reciting) .text::after { content: none }
+
+  .flag { padding: 0; background: none; color: var(--faint); font: italic 0.7em var(--book) }
 }

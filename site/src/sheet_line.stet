@@ -2,6 +2,8 @@
 import widgets/list_keys
 import ./desk
 import ./pointing { Move, Pointed }
+import ./settings
+import ./staff { Clef, Notes }
 
 pub view SheetLine(pointed: Pointed, index: Int) {
   // The Tab key stops once in a line, and the arrows move along it.
@@ -20,12 +22,16 @@ pub view SheetLine(pointed: Pointed, index: Int) {
   <div
     class="line {line.part.name}"
     class.opens-stanza={line.opens_stanza}
+    class.with-notes={settings.layout is :notes}
     class.too-short={pointed.is_too_short}
   >
     <span class="verse-number">{line.number}</span>
     <div class="words" role="toolbar" aria-label="Line {index + 1}" on.keydown={move_cursor(event)}>
       for word, positions in pointed.spoken.by_word() key word {
         <span class="word" class.spaced={line.words[word].after.ends_with(" ")}>
+          if word == 0 and settings.layout is :notes {
+            <Clef has_b_flat={desk.psalm.tune.has_b_flat}/>
+          }
           for at in positions {
             <SyllableButton
               pointed={pointed}
@@ -62,7 +68,10 @@ view SyllableButton(pointed: Pointed, at: Int, ...button) {
     on.click={desk.flip_stress(syllable)}
     ...
   >
-    <Arrows moves={pointed.moves(at)}/>
+    match settings.layout {
+      :marks => <Arrows moves={pointed.moves(at)}/>
+      :notes => <Notes pitches={pointed.sung[at].pitches} role={pointed.sung[at].role}/>
+    }
     <span class="text">
       if syllable.from == 0 { {word.before} }
       <span class="letters">{syllable.text}</span>

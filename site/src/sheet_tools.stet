@@ -1,0 +1,47 @@
+// The strip above the sheet, which says what a click does and what still needs attention.
+import icons { Icon }
+import ./desk
+import ./settings { Layout, TextSize }
+
+pub view SheetTools() {
+  <div class="sheet-tools">
+    <p class="hint">"Click a syllable to change its "<span class="sample">"stress"</span>"."</p>
+    <ShortLines/>
+    <div class="segmented" role="group" aria-label="Above the words">
+      for layout in Layout.all {
+        <button
+          class="small"
+          aria-pressed={layout == settings.layout}
+          on.click={settings.set_layout(layout)}
+        >
+          {layout.label}
+        </button>
+      }
+    </div>
+    <select
+      aria-label="Size of the text"
+      value={settings.size}
+      on.change={settings.set_size(value)}
+    >
+      for size in TextSize.all { <option value={size.name}>{size.label}</option> }
+    </select>
+  </div>
+}
+
+// Each press goes to the next line that's flagged.
+view ShortLines() {
+  var presses = 0
+  live lines =
+    List.filled_by(desk.pointed.size, at => at).filter(at => desk.pointed[at].is_too_short)
+
+  fn go_to_next() {
+    Window.focus("syllable-{@lines[@presses % @lines.size]}-0")
+    @presses += 1
+  }
+
+  if not @lines.is_empty() {
+    <button class="small short-lines" on.click={go_to_next()}>
+      <Icon name={icons.flag}/>"{@lines.size.with_noun("line is", "lines are")} too short"
+    </button>
+  }
+}
