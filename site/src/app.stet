@@ -1,7 +1,12 @@
-import icons { Icon }
+import widgets/dialog
+import widgets/shortcuts { Command }
 import widgets/tabs
+import widgets/tooltips
+import ./desk
+import ./psalter { Psalm }
 import ./sheet { Sheet }
 import ./sheet_tools { SheetTools }
+import ./top_bar { TopBar }
 import ./tune_list { TuneList }
 import ./words_panel { WordsPanel }
 
@@ -10,20 +15,40 @@ table Panel | label: Str {
   tunes     | "Choose a tune"
 }
 
+type Shortcut = undo | redo
+
+const commands = [
+  Command { id: Shortcut.undo, label: "Undo", keys: "mod+z" },
+  Command { id: Shortcut.redo, label: "Redo", keys: "mod+shift+z" },
+]
+
+var panel = Panel.words
+var listener = shortcuts.Listener()
+
 view Page() {
-  <div class="app">
-    <header class="top-bar">
-      <h1><span class="initial" aria-hidden="true">"Ps"</span>"Psalms Marked for Chanting"</h1>
-      <button class="primary" on.click={Window.print()}><Icon name={icons.printer}/>"Print"</button>
-    </header>
+  <div class="app" on.keydown={press(event)}>
+    <TopBar on.new_psalm={start_psalm()}/>
     <Side/>
-    <main class="lectern"><SheetTools/><Sheet/></main>
+    <main class="lectern" key={desk.open_id}><SheetTools/><Sheet/></main>
+    <dialog.ConfirmDialog/>
+    <tooltips.Tooltips/>
   </div>
 }
 
-view Side() {
-  var panel = Panel.words
+fn press(event: KeyEvent) {
+  match @listener.press(event, commands) else return {
+    :undo => desk.step_back()
+    :redo => desk.step_forward()
+  }
+}
 
+fn start_psalm() {
+  desk.add(Psalm.blank())
+  @panel = :words
+  Window.focus("title")
+}
+
+view Side() {
   <aside class="side" aria-label="Words and tune">
     <tabs.Tabs
       id="panels"
@@ -34,7 +59,7 @@ view Side() {
     >
       view label(tab) { {tab.label} }
     </tabs.Tabs>
-    <tabs.Panel id="panels" class="panel" key={@panel}>
+    <tabs.Panel id="panels" class="panel" key={(@panel, desk.open_id)}>
       match @panel {
         :words => <WordsPanel/>
         :tunes => <TuneList/>

@@ -1,19 +1,95 @@
-// The psalm that's being worked on, and every change that can be made to it.
+// The psalm that's being worked on, and every change that can be made to it. Each is saved at once.
+import storage
+import extra/undo
 import ./pointing
+import ./psalter { Psalm }
 import ./samples
 import ./syllables { Syllable }
 import ./tune { Tune }
 
-pub var psalm = samples.first()
+// Another tab's work would be lost to an Undo here.
+live saved = storage.slot("psalter", samples.first_psalter(), on.outside_change: forget_history())
+pub live book = @saved.value
+
+// Each tab has its own psalm open, and a new tab starts with the one that was opened last.
+live last_opened = storage.slot("last-opened", 0)
+var chosen_id = @last_opened.value
+pub live open_id = @book.id_or_first(@chosen_id)
+pub live psalm = @book.psalms[@open_id]
 
 live lyrics = @psalm.lyrics
+pub live tune = @psalm.tune
 pub live spoken = pointing.speak(@lyrics)
-pub live pointed = @spoken.map(line => pointing.point(line, @psalm.tune))
+pub live pointed = @spoken.map(line => pointing.point(line, @tune))
 
-pub fn retitle(title: Str) { @psalm.title = title }
+pub fn open(id: Int) {
+  if id != @open_id { forget_history() }
+  @chosen_id = id
+  @last_opened.set(id)
+}
 
-pub fn retype(text: Str) { @psalm.lyrics.retype(text) }
+pub fn add(added: Psalm) { open(@saved.change(it => it.add(added))) }
 
-pub fn flip_stress(syllable: Syllable) { @psalm.lyrics.flip_stress(syllable) }
+pub fn remove(id: Int) {
+  if id == @open_id { forget_history() }
+  @saved.change(it => it.remove(id))
+}
 
-pub fn choose_tune(tune: Tune) { @psalm.retune(tune) }
+pub fn retitle(title: Str) { change(:title, it => it.title = title) }
+
+pub fn retype(text: Str) { change(:words, it => it.lyrics.retype(text)) }
+
+pub fn flip_stress(syllable: Syllable) { change(none, it => it.lyrics.flip_stress(syllable)) }
+
+pub fn choose_tune(chosen: Tune) {
+  if chosen == @tune { return }
+  remember(none)
+  id = @open_id
+  @saved.change(it => it.retune(id, chosen))
+}
+
+fn change(burst: Burst?, make_change: fn(edit Psalm)) {
+  var changed = copy @psalm
+  make_change(edit changed)
+  if changed == @psalm { return }
+  remember(burst)
+  save(changed)
+}
+
+fn save(changed: Psalm) {
+  id = @open_id
+  @saved.change(it => it.update(id, changed))
+}
+
+// Changes of one of these kinds are undone together, if they come close enough together.
+type Burst = title | words
+const burst_gap = 1.5s
+
+var history = undo.History<Psalm>.new(max_steps: 200)
+var last_change: (Burst, Moment)? = none
+pub live can_undo = @history.can_undo()
+pub live can_redo = @history.can_redo()
+
+fn remember(burst: Burst?) {
+  now = Clock.now()
+  goes_on = @last_change is some((kind, at)) and burst == kind and now - at < burst_gap
+  if not goes_on { @history.record(@psalm) }
+  @last_change = burst.map(kind => (kind, now))
+}
+
+fn forget_history() {
+  @history.clear()
+  @last_change = none
+}
+
+pub fn step_back() {
+  var restored = copy @psalm
+  if @history.undo(edit restored) { save(restored) }
+  @last_change = none
+}
+
+pub fn step_forward() {
+  var restored = copy @psalm
+  if @history.redo(edit restored) { save(restored) }
+  @last_change = none
+}

@@ -8,8 +8,8 @@ pub view Sheet() {
   <article class="sheet size-{settings.size.name}" aria-label="Marked psalm">
     <header>
       <h2>{desk.psalm.heading()}</h2>
-      <p class="tune-name">{desk.psalm.tune.name}</p>
-      <div class="tune"><TuneStaff tune={desk.psalm.tune}/></div>
+      <p class="tune-name">{desk.tune.name}</p>
+      <div class="tune"><TuneStaff tune={desk.tune}/></div>
     </header>
     if desk.pointed.is_empty() {
       <p class="blank">"Type or paste the words of a psalm, and they’ll be marked here."</p>
@@ -31,7 +31,7 @@ view Key() {
     <span><b>"Bold"</b>" Accented note"</span>
     <span><span class="sign">"*"</span>" Pause"</span>
     if desk.spoken.any(it => it.line.part is :flex) {
-      tune = desk.psalm.tune
+      tune = desk.tune
       <span>
         <span class="sign">"†"</span>
         " Dip to {tune.note_name(tune.phrase(:flex).accents[0].following)}, and go on"

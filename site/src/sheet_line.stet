@@ -30,7 +30,7 @@ pub view SheetLine(pointed: Pointed, index: Int) {
       for word, positions in pointed.spoken.by_word() key word {
         <span class="word" class.spaced={line.words[word].after.ends_with(" ")}>
           if word == 0 and settings.layout is :notes {
-            <Clef has_b_flat={desk.psalm.tune.has_b_flat}/>
+            <Clef has_b_flat={desk.tune.has_b_flat}/>
           }
           for at in positions {
             <SyllableButton
@@ -48,9 +48,7 @@ pub view SheetLine(pointed: Pointed, index: Int) {
       }
     </div>
     if pointed.is_too_short {
-      <p class="flag">
-        {pointing.shortfall(pointed.spoken, desk.psalm.tune.phrase(line.part).shape())}
-      </p>
+      <p class="flag">{pointing.shortfall(pointed.spoken, desk.tune.phrase(line.part).shape())}</p>
     }
   </div>
 }

@@ -17,7 +17,7 @@ view TuneCard(tune: Tune) {
   <button
     class="plain tune"
     aria-label={tune.name}
-    aria-pressed={tune == desk.psalm.tune}
+    aria-pressed={tune == desk.tune}
     on.click={desk.choose_tune(tune)}
   >
     <span class="name">{tune.name}</span>

@@ -2,7 +2,15 @@ import ./desk
 
 pub view WordsPanel() {
   <div class="words-panel">
-    <label>"Title" <input value={desk.psalm.title} on.input={desk.retitle(value)}/></label>
+    <label>
+      "Title"
+      <input
+        id="title"
+        placeholder="Psalm 130"
+        value={desk.psalm.title}
+        on.input={desk.retitle(value)}
+      />
+    </label>
     <label class="text">
       "Words of the psalm"
       <textarea

@@ -1,0 +1,100 @@
+import test_tabs { BrowserTab, css, open_tab, role, wait }
+import ./helpers { click_syllable, corrected, open_with }
+
+with test_tabs
+
+fn pick(tab: BrowserTab, item: Str) {
+  tab.click("My psalms")
+  tab.click(css("[role^=menuitem]", text: item))
+}
+
+fn listed(tab: BrowserTab) -> List<Text> {
+  tab.click("My psalms")
+  titles = tab.texts(role(:menuitemradio))
+  tab.press("escape")
+  titles
+}
+
+fn heading(tab: BrowserTab) -> Text { tab.texts(css(".sheet header :is(h2, p)")).join(", ") }
+
+test "a new psalm is listed in order, and is still open and corrected after a reload" {
+  tab = open_tab("/")
+  tab.click("Choose a tune")
+  pick(tab, "New psalm")
+  expect tab.is_focused("Title") and tab.value("Words of the psalm") == ""
+  tab.type("Title", "Psalm 51:1-4")
+  tab.type("Words of the psalm", "Have mercy upon me")
+  click_syllable(tab, 0, 5)
+  tab.click("Choose a tune")
+  tab.click("Tone II")
+  tab.reload()
+  expect heading(tab) == "Psalm 51:1-4, Tone II" and corrected(tab) == ["me"]
+  expect listed(tab) == ["Psalm 23", "Psalm 51:1-4", "Psalm 100", "Psalm 121"]
+}
+
+test "a copy starts with the corrections, and then goes its own way" {
+  tab = open_tab("/")
+  click_syllable(tab, 0, 3)
+  pick(tab, "Make a copy")
+  click_syllable(tab, 0, 2)
+  expect heading(tab) == "Psalm 23 (copy), Tone VIII" and corrected(tab) == ["is", "my"]
+  tab.click("My psalms")
+  tab.click(role(:menuitemradio, "Psalm 23"))
+  expect corrected(tab) == ["my"] and tab.is_disabled("Undo")
+}
+
+test "deleting asks first, and the last psalm gives way to a blank one" {
+  tab = open_tab("/")
+  pick(tab, "Delete this psalm")
+  tab.click("Cancel")
+  expect listed(tab).size == 3
+  for _ in 0..3 {
+    pick(tab, "Delete this psalm")
+    tab.click("Delete")
+  }
+
+  expect listed(tab) == ["Untitled psalm"]
+}
+
+test "undo takes back a tune, a click and a burst of typing, one at a time" {
+  tab = open_with("O")
+  wait(2s)
+  tab.type("Words of the psalm", "O pra")
+  tab.type("Words of the psalm", "O praise him")
+  click_syllable(tab, 0, 2)
+  tab.click("Choose a tune")
+  tab.click("Tone II")
+  tab.click("Tone II")
+  tab.click("Undo")
+  expect heading(tab) == "Psalm 23, Tone VIII" and corrected(tab) == ["him"]
+  tab.press_in(css("#syllable-0-0"), "control+z")
+  expect corrected(tab).is_empty() and tab.count(css(".syllable")) == 3
+  tab.click("Undo")
+  expect tab.texts(css(".syllable")) == ["O"]
+  tab.click("Redo")
+  tab.click("Redo")
+  expect corrected(tab) == ["him"]
+}
+
+test "two tabs work on different psalms without losing either's work" {
+  (first, second) = (open_tab("/"), open_tab("/"))
+  pick(second, "Psalm 121")
+  click_syllable(first, 0, 3)
+  click_syllable(second, 0, 0)
+  expect corrected(first) == ["my"] and corrected(second) == ["I"] and first.is_disabled("Undo")
+  pick(first, "Psalm 121")
+  expect corrected(first) == ["I"]
+  pick(second, "Delete this psalm")
+  second.click("Delete")
+  expect heading(first) == "Psalm 23, Tone VIII" and corrected(first) == ["my"]
+}
+
+test "the page opens on damaged data, and works on when storage is full" {
+  tab = open_tab("/")
+  tab.store(:local, "psalter", `{"psalms":[],"next_id":0}`)
+  tab.reload()
+  tab.set_storage_full(true)
+  click_syllable(tab, 0, 3)
+  click_syllable(tab, 0, 2)
+  expect corrected(tab) == ["is", "my"] and tab.is_visible(role(:alert))
+}

@@ -1,0 +1,83 @@
+// Everything that the director has prepared. There's always a psalm to open.
+import json { Json }
+import ./lyrics { Lyrics }
+import ./tones
+import ./tune { Tune }
+
+pub data Psalm is Json { title: Text, lyrics: Lyrics, tune: Tune }
+
+pub fn Psalm.blank() -> Psalm {
+  Psalm { title: "", lyrics: Lyrics(""), tune: tones.built_in[0] }
+}
+
+pub fn Psalm.heading(self) -> Text {
+  if @title.is_blank() { "Untitled psalm" } else { @title.trim() }
+}
+
+pub type Psalter { pub readonly psalms: Map<Int, Psalm>, next_id: Int }
+  claim @psalms.size > 0
+  claim every id, _ in @psalms { id < @next_id }
+
+pub Psalter is Json
+
+pub fn Psalter.new(first: Psalm) -> Psalter {
+  var psalms = Map<Int, Psalm>()
+  psalms[0] = first
+  Psalter { psalms, next_id: 1 }
+}
+
+// A psalm may have been deleted in another tab, and then the first one stands in for it.
+pub fn Psalter.id_or_first(self, id: Int) -> Int {
+  claim @psalms.has(result)
+
+  if @psalms.has(id) { id } else { @psalms.keys()[0] }
+}
+
+pub fn Psalter.add(edit self, psalm: Psalm) -> Int {
+  claim @psalms.get(result) == psalm
+  claim every id, other in old @psalms { @psalms.get(id) == other }
+
+  @psalms[@next_id] = psalm
+  @next_id += 1
+  @next_id - 1
+}
+
+pub fn Psalter.update(edit self, id: Int, psalm: Psalm) {
+  claim if (old @psalms).has(id) { @psalms.get(id) == psalm }
+  claim every other_id, other in old @psalms { other_id == id or @psalms.get(other_id) == other }
+
+  if @psalms.has(id) { @psalms[id] = psalm }
+}
+
+pub fn Psalter.remove(edit self, id: Int) {
+  claim every other_id, other in old @psalms { other_id == id or @psalms.get(other_id) == other }
+
+  if not @psalms.has(id) { return }
+  if @psalms.size == 1 { _ = @add(Psalm.blank()) }
+  _ = @psalms.swap_remove(id)
+}
+
+// The ids by title, with numbers in their order, so that Psalm 23 comes before Psalm 100.
+pub fn Psalter.contents(self) -> List<Int> {
+  @psalms.keys().sorted_by(id => (sort_key(@psalms[id].heading()), id))
+}
+
+fn sort_key(title: Str) -> Text {
+  title.words().list().map(word => "{"0".repeat(zeros_before(word))}{word.lower_ascii()}").join(" ")
+}
+
+const digits = ascii_set("0123456789")
+
+fn zeros_before(word: Str) -> Int {
+  count = word.bytes.skip(0, digits)
+  if count == 0 { 0 } else { max(4 - count, 0) }
+}
+
+pub fn Psalter.retune(edit self, id: Int, tune: Tune) {
+  claim if @psalms.get(id) is some(psalm) { psalm.tune == tune }
+
+  // The lyrics hold the words, their division and every corrected stress.
+  claim every any_id, before in old @psalms { @psalms.get(any_id)?.lyrics == before.lyrics }
+
+  if edit @psalms.get(id) is some(psalm) { psalm.tune = tune }
+}
