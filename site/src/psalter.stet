@@ -14,7 +14,12 @@ pub fn Psalm.heading(self) -> Text {
   if @title.is_blank() { "Untitled psalm" } else { @title.trim() }
 }
 
-pub type Psalter { pub readonly psalms: Map<Int, Psalm>, next_id: Int }
+// `spare_tunes` are the director's own tunes that a psalm has stopped using.
+pub type Psalter {
+  pub readonly psalms: Map<Int, Psalm>,
+  next_id: Int,
+  spare_tunes: List<Tune> = [],
+}
   claim @psalms.size > 0
   claim every id, _ in @psalms { id < @next_id }
 
@@ -53,6 +58,7 @@ pub fn Psalter.remove(edit self, id: Int) {
   claim every other_id, other in old @psalms { other_id == id or @psalms.get(other_id) == other }
 
   if not @psalms.has(id) { return }
+  @put_by(copy @psalms[id].tune)
   if @psalms.size == 1 { _ = @add(Psalm.blank()) }
   _ = @psalms.swap_remove(id)
 }
@@ -79,5 +85,24 @@ pub fn Psalter.retune(edit self, id: Int, tune: Tune) {
   // The lyrics hold the words, their division and every corrected stress.
   claim every any_id, before in old @psalms { @psalms.get(any_id)?.lyrics == before.lyrics }
 
-  if edit @psalms.get(id) is some(psalm) { psalm.tune = tune }
+  if not @psalms.has(id) { return }
+  @put_by(copy @psalms[id].tune)
+  @psalms[id].tune = tune
 }
+
+fn Psalter.put_by(edit self, take tune: Tune) {
+  if not tones.built_in.has(tune) and not @spare_tunes.has(tune) { @spare_tunes.push(tune) }
+}
+
+pub fn Psalter.own_tunes(self) -> List<Tune> {
+  var tunes = @spare_tunes
+  for _, psalm in @psalms {
+    if not tones.built_in.has(psalm.tune) and not tunes.has(psalm.tune) { tunes.push(psalm.tune) }
+  }
+
+  tunes.sorted_by(tune => sort_key(tune.name))
+}
+
+pub fn Psalter.is_using(self, tune: Tune) -> Bool { @psalms.any((_, psalm) => psalm.tune == tune) }
+
+pub fn Psalter.discard_tune(edit self, tune: Tune) { @spare_tunes.retain(spare => spare != tune) }

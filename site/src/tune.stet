@@ -27,10 +27,24 @@ pub fn Phrase.note(self, number: Int) -> Note {
   match @shape().role(number) {
     :reciting => Note { pitch: @reciting }
     :lead_in => @lead_ins[number - 1]
-    :accent => @accents[(number - @lead_ins.size - 1) / 2].note
-    :following => @accents[(number - @lead_ins.size - 1) / 2].following
+    :accent => @accents[@accent_of(number)].note
+    :following => @accents[@accent_of(number)].following
   }
 }
+
+// A reciting note can't have a slur, so it takes only the pitch.
+pub fn Phrase.set_note(edit self, number: Int, note: Note) {
+  require 0 <= number <= @shape().last_note()
+
+  match @shape().role(number) {
+    :reciting => @reciting = note.pitch
+    :lead_in => @lead_ins[number - 1] = note
+    :accent => @accents[@accent_of(number)].note = note
+    :following => @accents[@accent_of(number)].following = note
+  }
+}
+
+fn Phrase.accent_of(self, number: Int) -> Int { (number - @lead_ins.size - 1) / 2 }
 
 // A flex is the short pause in a verse of three lines.
 pub table Part | label: Str    | sign: Str {
