@@ -7,12 +7,14 @@ import ./psalter { Psalm }
 import ./sheet { Sheet }
 import ./sheet_tools { SheetTools }
 import ./top_bar { TopBar }
+import ./tune_editor { TuneEditor }
 import ./tune_list { TuneList }
 import ./words_panel { WordsPanel }
 
 table Panel | label: Str {
   words     | "Words"
   tunes     | "Choose a tune"
+  shape     | "Shape the tune"
 }
 
 type Shortcut = undo | redo
@@ -63,6 +65,7 @@ view Side() {
       match @panel {
         :words => <WordsPanel/>
         :tunes => <TuneList/>
+        :shape => <TuneEditor/>
       }
     </tabs.Panel>
   </aside>

@@ -4,6 +4,7 @@ import extra/undo
 import ./pointing
 import ./psalter { Psalm }
 import ./samples
+import ./shaping { Change, Head }
 import ./syllables { Syllable }
 import ./tune { Tune }
 
@@ -48,6 +49,15 @@ pub fn choose_tune(chosen: Tune) {
   @saved.change(it => it.retune(id, chosen))
 }
 
+pub fn rename_tune(name: Str) { change(:tune_name, it => it.tune.name = name) }
+
+pub fn shape(step: Change) {
+  burst = if step is :move(head, _) { some(Burst.pitch(head)) } else { none }
+  change(burst, it => it.tune = shaping.changed(it.tune, step))
+}
+
+pub fn discard_tune(spare: Tune) { @saved.change(it => it.discard_tune(spare)) }
+
 fn change(burst: Burst?, make_change: fn(edit Psalm)) {
   var changed = copy @psalm
   make_change(edit changed)
@@ -62,7 +72,7 @@ fn save(changed: Psalm) {
 }
 
 // Changes of one of these kinds are undone together, if they come close enough together.
-type Burst = title | words
+type Burst = title | words | tune_name | pitch(Head)
 const burst_gap = 1.5s
 
 var history = undo.History<Psalm>.new(max_steps: 200)

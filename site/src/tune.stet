@@ -60,6 +60,10 @@ pub data Tune is Json {
   has_b_flat: Bool = false,
 }
 
+pub fn Tune.title(self) -> Text {
+  if @name.is_blank() { "Unnamed tune" } else { @name.trim() }
+}
+
 pub fn Tune.phrase(self, part: Part) -> Phrase {
   match part {
     :flex => @flex()

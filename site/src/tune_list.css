@@ -19,3 +19,8 @@
 .fit { color: var(--muted-foreground); font-size: 0.8rem; font-weight: 400 }
 .misfit { padding: 0 0.4rem; border-radius: 4px; background: var(--wash); color: var(--caution) }
 .music { grid-column: 1 / -1; --staff: 2.9rem }
+
+h3 { margin: 0 0 0.5rem; font: 1.2rem var(--book) }
+.own { margin-bottom: 1rem }
+li { display: grid; grid-template-columns: minmax(0, 1fr) }
+.discard { justify-self: end; margin: 0.15rem 0.8rem 0; font-size: 0.8rem }
