@@ -36,6 +36,8 @@
   letter-spacing: 0;
 }
 
+.listen { min-width: 6rem }
+
 .initial {
   display: grid;
   place-items: center;

@@ -2,6 +2,7 @@ import widgets/dialog
 import widgets/shortcuts { Command }
 import widgets/tabs
 import widgets/tooltips
+import ./correcting { CorrectionCount, DivisionDialog }
 import ./desk
 import ./psalter { Psalm }
 import ./sheet { Sheet }
@@ -31,7 +32,8 @@ view Page() {
   <div class="app" on.keydown={press(event)}>
     <TopBar on.new_psalm={start_psalm()}/>
     <Side/>
-    <main class="lectern" key={desk.open_id}><SheetTools/><Sheet/></main>
+    <main class="lectern" key={desk.open_id}><SheetTools/><Sheet/><CorrectionCount/></main>
+    <DivisionDialog/>
     <dialog.ConfirmDialog/>
     <tooltips.Tooltips/>
   </div>

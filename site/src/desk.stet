@@ -42,6 +42,10 @@ pub fn retype(text: Str) { change(:words, it => it.lyrics.retype(text)) }
 
 pub fn flip_stress(syllable: Syllable) { change(none, it => it.lyrics.flip_stress(syllable)) }
 
+pub fn forget_corrections() { change(none, it => it.lyrics.forget_corrections()) }
+
+pub fn divide(key: Str, starts: List<Int>?) { change(none, it => it.lyrics.divide(key, starts)) }
+
 pub fn choose_tune(chosen: Tune) {
   if chosen == @tune { return }
   remember(none)

@@ -37,8 +37,6 @@ pub fn Lyrics.is_stressed(self, syllable: Syllable) -> Bool {
   @corrections.any(it => it.is_on(syllable) and it.is_stressed)
 }
 
-pub fn Lyrics.correction_count(self) -> Int { @corrections.size }
-
 // Going back to the estimate takes the correction away.
 pub fn Lyrics.flip_stress(edit self, syllable: Syllable) {
   claim @is_stressed(syllable) != (old self).is_stressed(syllable)
@@ -90,12 +88,15 @@ pub fn Lyrics.retype(edit self, text: Str) {
     }
   }
 
+  // A word that has been corrected since keeps its newer correction.
+  corrected = Set.of(@corrections.map(it => it.spot))
   for it in @waiting {
-    spot = words.added.get(it.context) else continue
+    spot = words.arrived.get(it.context) else continue
+    if corrected.has(spot) { continue }
     @corrections.push(Correction { spot, letter: it.letter, is_stressed: it.is_stressed })
   }
 
-  @waiting.retain(it => not words.added.has(it.context))
+  @waiting.retain(it => not words.arrived.has(it.context))
   @waiting.remove_range(0, max(@waiting.size - max_waiting, 0))
   @text = text
 }

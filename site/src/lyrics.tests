@@ -47,6 +47,16 @@ test "a correction comes back with a word that was mistyped, or cut and pasted" 
   expect followed("in him\nfor ever", 1, ["for ever\nin him"]) == ["1:1:him"]
 }
 
+test "a correction comes back when its line is typed out again" {
+  edits = ["", "shall not", "shall not w", "shall not want"]
+  expect followed("shall not want", 1, edits) == ["", "", "", "0:1:not"]
+}
+
+test "a correction finds its word when a revised text is pasted over the old" {
+  expect followed("I shall not want", 2, ["It is not so\nand I shall not want"]) == ["1:3:not"]
+  expect followed("in him I trust", 1, ["I trust in him"]) == ["0:3:him"]
+}
+
 test "a correction stays in its own line of a refrain" {
   refrain = "for ever\nfor ever"
   expect followed(refrain, 3, ["", refrain]) == ["", "1:0:for"]

@@ -7,10 +7,11 @@ import ./syllables { Spot }
 // `repeat` tells apart those that are otherwise alike, as in a refrain.
 pub data Context is Json { before: Text, word: Text, after: Text, repeat: Int = 0 }
 
+// A word has `arrived` if it's new, or has a new neighbor, as when a line is typed out again.
 pub data Matching {
   kept: Map<Spot, Spot> = Map(),
   removed: Map<Spot, Context> = Map(),
-  added: Map<Context, Spot> = Map(),
+  arrived: Map<Context, Spot> = Map(),
 }
 
 data Placed { spot: Spot, context: Context }
@@ -83,8 +84,32 @@ fn Matching.match_words(edit self, gone: [Placed], come: [Placed]) {
     }
   }
 
-  @removed = Map.of(numbered(removed), it => (it.spot, it.context))
-  @added = Map.of(numbered(added), it => (it.context, it.spot))
+  lost = @match_moved(removed, added)
+  @removed = Map.of(numbered(lost), it => (it.spot, it.context))
+
+  undisturbed = Set.of(gone.filter_map(it => @kept.get(it.spot).map(spot => Placed { ..it, spot })))
+  @arrived =
+    Map.of(numbered(come.filter(it => not undisturbed.has(it))), it => (it.context, it.spot))
+}
+
+// A diff misses a word that has moved past others, but it's still known by a word beside it.
+// Returns those that weren't found.
+fn Matching.match_moved(edit self, removed: [Placed], take added: List<Placed>) -> List<Placed> {
+  var lost = List<Placed>()
+  for word in removed {
+    if added.find_where(it => is_in_same_phrase(word.context, it.context)) is some(at) {
+      @kept[word.spot] = added.remove(at).spot
+    } else {
+      lost.push(word)
+    }
+  }
+
+  lost
+}
+
+fn is_in_same_phrase(a: Context, b: Context) -> Bool {
+  a.word == b.word
+    and ((a.before == b.before and a.before != "") or (a.after == b.after and a.after != ""))
 }
 
 // Without this, a "the" in a newly pasted psalm would pass for a "the" of the old one.

@@ -1,6 +1,7 @@
 // One note head of the tune editor, which is moved by dragging or by the arrow keys.
 import ./desk
 import ./fitting { Role }
+import ./player
 import ./shaping { Head }
 import ./staff { Notes, RecitingNote }
 import ./tune { top_pitch }
@@ -18,6 +19,12 @@ table caption(role: Role) -> Str {
 // Where a drag began. Pitches are counted from there, so that a click alone moves nothing.
 data Grip { y: F64, pitch: Int }
 
+pub fn move_note(head: Head, to: Int) {
+  before = shaping.pitch_of(desk.tune, head)
+  desk.shape(:move(head, to))
+  if shaping.pitch_of(desk.tune, head) != before { player.sound(head) }
+}
+
 pub view NoteSlider(head: Head, is_current: Bool, on.pick) {
   var grip: Grip? = none
   live pitch = shaping.pitch_of(desk.tune, head) else 0
@@ -28,7 +35,7 @@ pub view NoteSlider(head: Head, is_current: Bool, on.pick) {
     from = @grip else return
     steps =
       ((from.y - event.client_y) / pixels_per_step).round().to_int_clamped(-top_pitch, top_pitch)
-    desk.shape(:move(head, from.pitch + steps))
+    move_note(head, from.pitch + steps)
   }
 
   fn press(event: KeyEvent) {
@@ -41,7 +48,7 @@ pub view NoteSlider(head: Head, is_current: Bool, on.pick) {
     }
 
     event.prevent_default()
-    desk.shape(:move(head, to))
+    move_note(head, to)
   }
 
   <div

@@ -1,6 +1,6 @@
 .line {
   display: grid;
-  grid-template-columns: 1.7em minmax(0, 1fr);
+  grid-template-columns: 1.7em minmax(0, 1fr) auto;
   align-items: baseline;
   break-inside: avoid;
 }
@@ -32,7 +32,7 @@
   cursor: pointer;
 }
 
-.syllable:hover { background: var(--wash) }
+.syllable:is(:hover, .sounding) { background: var(--wash) }
 .text { overflow-wrap: anywhere }
 .accent .letters { font-weight: 700 }
 .lead_in .letters { font-style: italic }
@@ -65,6 +65,7 @@
 
 /* The stresses are the editor's pencil marks, and aren't for the congregation. */
 @media screen {
+  .hear { align-self: end; margin-right: -0.5rem; color: var(--faint) }
   .letters { position: relative }
 
   :is([aria-pressed="true"], .corrected) .letters::after {
@@ -79,7 +80,14 @@
   .corrected[aria-pressed="false"] .letters::after { content: none }
 }
 
+@media (hover: hover) {
+  .line:not(:hover, :focus-within) .hear { opacity: 0 }
+}
+
 @media print {
+  .hear { display: none }
+  .syllable.sounding { background: none }
+
   /* A word that stays on the reciting note is easier to read whole. */
   .line:not(.with-notes) .reciting.continues:has(+ .reciting) .text::after { content: none }
 

@@ -1,6 +1,9 @@
 // One line of the sheet, in which each syllable is a button that flips its stress.
+import icons { Icon }
 import widgets/list_keys
+import ./correcting
 import ./desk
+import ./player
 import ./pointing { Move, Pointed }
 import ./settings
 import ./staff { Clef, Notes }
@@ -9,6 +12,7 @@ pub view SheetLine(pointed: Pointed, index: Int) {
   // The Tab key stops once in a line, and the arrows move along it.
   var cursor = 0
   live tab_stop = min(@cursor, pointed.sung.size - 1)
+  live being_sung = player.syllable_in(index)
 
   fn move_cursor(event: KeyEvent) {
     move = list_keys.move_for(event.key, :row) else return
@@ -36,6 +40,7 @@ pub view SheetLine(pointed: Pointed, index: Int) {
             <SyllableButton
               pointed={pointed}
               at={at}
+              class.sounding={@being_sung == at}
               id="syllable-{index}-{at}"
               tabindex={if at == @tab_stop { 0 } else { -1 }}
               on.focus={@cursor = at}
@@ -47,6 +52,13 @@ pub view SheetLine(pointed: Pointed, index: Int) {
         </span>
       }
     </div>
+    <button
+      class="ghost icon small hear"
+      aria-label="Listen to line {index + 1}"
+      on.click={player.play_line(index)}
+    >
+      <Icon name={icons.volume_2}/>
+    </button>
     if pointed.is_too_short {
       <p class="flag">{pointing.shortfall(pointed.spoken, desk.tune.phrase(line.part).shape())}</p>
     }
@@ -63,7 +75,7 @@ view SyllableButton(pointed: Pointed, at: Int, ...button) {
     class.corrected={pointed.spoken.corrected[at]}
     class.continues={not ends_word}
     aria-pressed={pointed.spoken.stresses[at]}
-    on.click={desk.flip_stress(syllable)}
+    on.click={correcting.click(syllable)}
     ...
   >
     match settings.layout {

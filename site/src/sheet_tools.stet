@@ -1,11 +1,25 @@
 // The strip above the sheet, which says what a click does and what still needs attention.
 import icons { Icon }
+import ./correcting { Tool }
 import ./desk
 import ./settings { Layout, TextSize }
 
 pub view SheetTools() {
   <div class="sheet-tools">
-    <p class="hint">"Click a syllable to change its "<span class="sample">"stress"</span>"."</p>
+    <div class="hint">
+      <span id="tool-hint">"Click a syllable to change its"</span>
+      <div class="segmented" role="group" aria-labelledby="tool-hint">
+        for tool in Tool.all {
+          <button
+            class="small {tool.name}"
+            aria-pressed={tool == correcting.tool}
+            on.click={correcting.take_up(tool)}
+          >
+            {tool.name}
+          </button>
+        }
+      </div>
+    </div>
     <ShortLines/>
     <div class="segmented" role="group" aria-label="Above the words">
       for layout in Layout.all {

@@ -2,6 +2,7 @@ import icons { Icon }
 import widgets/dialog
 import widgets/menus
 import ./desk
+import ./player
 import ./psalter { Psalm }
 
 pub view TopBar(on.new_psalm) {
@@ -26,12 +27,27 @@ pub view TopBar(on.new_psalm) {
     >
       <Icon name={icons.redo_2}/>
     </button>
+    <ListenButton/>
     <button class="primary" on.click={Window.print()}><Icon name={icons.printer}/>"Print"</button>
   </header>
 }
 
+view ListenButton() {
+  <button
+    class="listen"
+    disabled={desk.pointed.is_empty() and not player.is_playing}
+    on.click={if player.is_playing { player.stop() } else { player.play_psalm() }}
+  >
+    if player.is_playing {
+      <Icon name={icons.square}/>"Stop"
+    } else {
+      <Icon name={icons.play}/>"Listen"
+    }
+  </button>
+}
+
 view PsalmMenu(on.new_psalm) {
-  <menus.Menu class="ghost" popup_class="psalm-menu">
+  <menus.Menu class="ghost">
     view label() { <Icon name={icons.book_open}/>"My psalms" }
     for id in desk.book.contents() {
       <menus.RadioItem checked={id == desk.open_id} on.click={desk.open(id)}>

@@ -2,7 +2,7 @@
 import icons { Icon }
 import ./desk
 import ./fitting { max_accents, max_lead_ins }
-import ./note_slider { NoteSlider }
+import ./note_slider { NoteSlider, move_note }
 import ./shaping { Half, Head }
 import ./staff { Clef }
 import ./tune { top_pitch }
@@ -84,7 +84,7 @@ view NoteButtons(head: Head) {
     aria-label="Lower the note, {head.half.name} half"
     data-tip="Lower the note"
     disabled={pitch == 0}
-    on.click={desk.shape(:move(head, pitch - 1))}
+    on.click={move_note(head, pitch - 1)}
   >
     <Icon name={icons.arrow_down}/>
   </button>
@@ -93,7 +93,7 @@ view NoteButtons(head: Head) {
     aria-label="Raise the note, {head.half.name} half"
     data-tip="Raise the note"
     disabled={pitch == top_pitch}
-    on.click={desk.shape(:move(head, pitch + 1))}
+    on.click={move_note(head, pitch + 1)}
   >
     <Icon name={icons.arrow_up}/>
   </button>

@@ -1,0 +1,41 @@
+import test_tabs { css, role }
+import ./helpers { click_syllable, corrected, lead_ins, open_with, stressed }
+
+with test_tabs
+
+test "a word is divided by hand wherever it appears, and can go back to the estimate" {
+  tab = open_with("Blessed be God\nand blessed his name")
+  tab.click("division")
+  click_syllable(tab, 0, 1)
+  expect tab.texts(css(".result")) == ["2 syllables: Bless-ed"]
+    and tab.is_disabled("Use the estimate")
+  tab.click("Break after Bless")
+  expect tab.texts(css(".result")) == ["1 syllable: Blessed"]
+  tab.click("Done")
+  expect lead_ins(tab) == ["blessed", "his"] and corrected(tab).is_empty()
+
+  click_syllable(tab, 1, 1)
+  tab.click("Break after bles")
+  expect tab.texts(css(".result")) == ["2 syllables: bles-sed"]
+  tab.click("Use the estimate")
+  tab.press("escape")
+  expect lead_ins(tab) == ["ed", "his"] and not tab.is_visible(role(:dialog))
+}
+
+test "corrections are counted, and clearing them can be undone" {
+  tab = open_with("I shall not want")
+  click_syllable(tab, 0, 1)
+  click_syllable(tab, 0, 2)
+  expect tab.is_visible("2 stresses corrected, shown in blue.")
+  tab.click("Go back to the estimates")
+  expect stressed(tab) == ["shall", "want"] and tab.count(css(".corrections")) == 0
+  tab.click("Undo")
+  expect stressed(tab) == ["not", "want"]
+}
+
+test "a correction follows its word when a verse is typed above it" {
+  tab = open_with("I shall not want")
+  click_syllable(tab, 0, 2)
+  tab.type("Words of the psalm", "It is not so;\nand I shall not want.")
+  expect tab.attribute(css(".corrected"), "id") == "syllable-1-3"
+}
