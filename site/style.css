@@ -77,7 +77,7 @@
 @media screen and (min-width: 56rem) {
   .app {
     display: grid;
-    grid-template: auto minmax(0, 1fr) / clamp(22rem, 32vw, 28rem) minmax(0, 1fr);
+    grid-template: auto minmax(0, 1fr) / clamp(23.5rem, 32vw, 28rem) minmax(0, 1fr);
     height: 100dvh;
   }
 
@@ -87,10 +87,19 @@
   .lectern { overflow-y: auto; position: relative }
 }
 
+@media screen and (max-width: 40rem) {
+  .top-bar { gap: 0.5rem 0.25rem; padding-inline: 0.75rem }
+  .top-bar h1 { width: 100% }
+  .top-bar h1 + button { margin-right: auto; padding-inline: 0.25rem }
+  .listen { min-width: 0 }
+  .panel, .side [role="tablist"] { padding-inline: 0.75rem }
+}
+
 @page { margin: 18mm }
 
 @media print {
   :root { --paper: #fff; --ink: #000 }
+  :root, body { background: none }
   .top-bar, .side { display: none }
   .lectern { padding: 0; background: none }
 }

@@ -57,9 +57,40 @@ test "the arrow keys move along a line, even one that has just shrunk" {
   expect corrected(tab) == ["will"]
 }
 
+test "a syllable keeps the focus as its word joins the ending" {
+  tab = open_with("I put my trust in him\nfor ever and ever")
+  click_syllable(tab, 0, 3)
+  tab.press_in(css("#syllable-0-1"), "enter")
+  tab.press("enter")
+  expect turns(tab)[0] == "put" and tab.is_focused(css("#syllable-0-1"))
+}
+
 test "an empty psalm says what to do" {
   tab = open_with(" \n")
   tab.type("Title", "")
   expect tab.is_visible("Untitled psalm")
   expect tab.is_visible("Type or paste the words of a psalm, and they’ll be marked here.")
+}
+
+test "every panel and layout fits a phone" {
+  tab = open_with("Supercalifragilisticexpialidocious lovingkindnesses\nI shall not want")
+  tab.resize(360, 740)
+  for button in ["Words", "Choose a tune", "Shape the tune", "Notes"] {
+    tab.click(button)
+    expect not tab.overflows_horizontally(css("html"))
+  }
+}
+
+test "a line that wraps keeps its ending on one row" {
+  tab = open_with("he leadeth me beside the still waters")
+  for width in 320..420 by 20 {
+    tab.resize(width, 740)
+    boxes = tab.bounding_boxes(css(".syllable:not(.reciting)"))
+    expect boxes.size == 4 and boxes.all(box => (box.y - boxes[0].y).abs() < 4.0)
+  }
+}
+
+test "random clicking and typing breaks nothing" {
+  set_time_limit(120s)
+  open_tab("/").run_random_steps(80)
 }

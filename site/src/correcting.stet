@@ -11,9 +11,16 @@ var dividing: Spot? = none
 
 pub fn take_up(chosen: Tool) { @tool = chosen }
 
-pub fn click(syllable: Syllable) {
+pub fn syllable_id(line: Int, at: Int) -> HtmlName { "syllable-{line}-{at}" }
+
+pub fn click(syllable: Syllable, at: Int) {
   match @tool {
-    :stress => desk.flip_stress(syllable)
+    :stress => {
+      desk.flip_stress(syllable)
+
+      // A word is drawn afresh if it joins or leaves the ending, and would lose the focus.
+      Window.focus(syllable_id(syllable.spot.line, at))
+    }
     :division => @dividing = syllable.spot
   }
 }
@@ -24,7 +31,7 @@ pub view DivisionDialog() {
   word = spoken.line.words.get(spot.word) else return
   parts = spoken.syllables.filter(it => it.spot == spot)
 
-  <dialog.Dialog aria-label="Divide a word" on.close={@dividing = none}>
+  <dialog.Dialog class="division" aria-label="Divide a word" on.close={@dividing = none}>
     <h2>"Divide “{word.letters.join("")}”"</h2>
     <p class="muted">
       "Click between two letters to part or join them. The word is divided the same way throughout this psalm."

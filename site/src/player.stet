@@ -1,4 +1,5 @@
 // Plays the psalm, and says which syllable is being sung.
+import ./correcting { syllable_id }
 import ./desk
 import ./organ
 import ./shaping { Head }
@@ -33,7 +34,7 @@ action play(first: Int, last: Int) {
   while line <= last {
     sounds = singing.sounds(desk.pointed.get(line) else return)
     tune = copy desk.tune
-    Window.scroll_into_view("syllable-{line}-0")
+    Window.scroll_into_view(syllable_id(line, 0))
     for it in sounds {
       @position = (line, it.at)
       organ.play(tune.frequency(it.pitch), it.length)

@@ -34,6 +34,12 @@ h2 { margin: 0; font-size: 1.7em; font-weight: 400; letter-spacing: 0.02em; over
 .size-small { font-size: 1.1rem }
 .size-large { font-size: 1.65rem }
 
+@media screen and (max-width: 40rem) {
+  .size-small { font-size: 1rem }
+  .size-medium { font-size: 1.12rem }
+  .size-large { font-size: 1.35rem }
+}
+
 @media print {
   .sheet { max-width: none; padding: 0; background: none; box-shadow: none; font-size: 13pt }
   .size-small { font-size: 11pt }

@@ -12,9 +12,9 @@
 
 /* What wraps hangs further in than a second half does, so that the two can't be confused. */
 .words { display: flex; flex-wrap: wrap; align-items: end; padding-left: 2.2em }
-.word { display: flex; flex-wrap: wrap; align-items: end }
-.word:first-child { margin-left: -2.2em }
-.second_half .word:first-child { margin-left: -1.1em }
+.word, .ending { display: flex; flex-wrap: wrap; align-items: end }
+.words > :first-child { margin-left: -2.2em }
+.second_half .words > :first-child { margin-left: -1.1em }
 .spaced { margin-right: 0.27em }
 .sign { margin-left: 0.35em; padding-bottom: 0.14em; color: var(--rubric) }
 
@@ -44,8 +44,8 @@
 
 /* The gaps between words move inside their syllables, so that the staff has no breaks. */
 .with-notes .words { padding-left: 1.1em }
-.with-notes .word { align-items: start; margin: 0 }
-.with-notes .word:first-child { margin-left: -1.1em }
+.with-notes :is(.word, .ending) { align-items: start; margin: 0 }
+.with-notes .words > :first-child { margin-left: -1.1em }
 .with-notes .syllable { padding-bottom: 0.3em }
 .with-notes .text { padding-inline: 0.16em }
 .with-notes .continues .text { padding-right: 0 }

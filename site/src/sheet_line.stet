@@ -1,7 +1,7 @@
 // One line of the sheet, in which each syllable is a button that flips its stress.
 import icons { Icon }
 import widgets/list_keys
-import ./correcting
+import ./correcting { syllable_id }
 import ./desk
 import ./player
 import ./pointing { Move, Pointed }
@@ -12,13 +12,14 @@ pub view SheetLine(pointed: Pointed, index: Int) {
   // The Tab key stops once in a line, and the arrows move along it.
   var cursor = 0
   live tab_stop = min(@cursor, pointed.sung.size - 1)
-  live being_sung = player.syllable_in(index)
+  live words = pointed.spoken.by_word()
+  live ending_start = pointed.spoken.syllables[pointed.turn else 0].spot.word
 
   fn move_cursor(event: KeyEvent) {
     move = list_keys.move_for(event.key, :row) else return
     @cursor = list_keys.item_after(move, @tab_stop, pointed.sung.size, :stop, _ => true) else return
     event.prevent_default()
-    Window.focus("syllable-{index}-{@cursor}")
+    Window.focus(syllable_id(index, @cursor))
   }
 
   line = pointed.spoken.line
@@ -31,26 +32,26 @@ pub view SheetLine(pointed: Pointed, index: Int) {
   >
     <span class="verse-number">{line.number}</span>
     <div class="words" role="toolbar" aria-label="Line {index + 1}" on.keydown={move_cursor(event)}>
-      for word, positions in pointed.spoken.by_word() key word {
-        <span class="word" class.spaced={line.words[word].after.ends_with(" ")}>
-          if word == 0 and settings.layout is :notes {
-            <Clef has_b_flat={desk.tune.has_b_flat}/>
-          }
-          for at in positions {
-            <SyllableButton
-              pointed={pointed}
-              at={at}
-              class.sounding={@being_sung == at}
-              id="syllable-{index}-{at}"
-              tabindex={if at == @tab_stop { 0 } else { -1 }}
-              on.focus={@cursor = at}
-            />
-          }
-          if word == line.words.size - 1 and line.part is not :second_half {
-            <span class="sign">{line.part.sign}</span>
-          }
-        </span>
+      for word in 0..@ending_start {
+        <SheetWord
+          pointed={pointed}
+          positions={@words[word]}
+          tab_stop={@tab_stop}
+          on.reach={@cursor = value}
+        />
       }
+
+      // If the line has to wrap, its ending stays in one piece.
+      <span class="ending">
+        for word in @ending_start..@words.size {
+          <SheetWord
+            pointed={pointed}
+            positions={@words[word]}
+            tab_stop={@tab_stop}
+            on.reach={@cursor = value}
+          />
+        }
+      </span>
     </div>
     <button
       class="ghost icon small hear"
@@ -65,17 +66,39 @@ pub view SheetLine(pointed: Pointed, index: Int) {
   </div>
 }
 
+view SheetWord(pointed: Pointed, positions: [Int], tab_stop: Int, on.reach: Int) {
+  line = pointed.spoken.line
+  spot = pointed.spoken.syllables[positions[0]].spot
+
+  <span class="word" class.spaced={line.words[spot.word].after.ends_with(" ")}>
+    if spot.word == 0 and settings.layout is :notes { <Clef has_b_flat={desk.tune.has_b_flat}/> }
+    for at in positions {
+      <SyllableButton
+        pointed={pointed}
+        at={at}
+        tabindex={if at == tab_stop { 0 } else { -1 }}
+        on.focus={on.reach(at)}
+      />
+    }
+    if spot.word == line.words.size - 1 and line.part is not :second_half {
+      <span class="sign">{line.part.sign}</span>
+    }
+  </span>
+}
+
 view SyllableButton(pointed: Pointed, at: Int, ...button) {
   syllable = pointed.spoken.syllables.get(at) else return
   word = pointed.spoken.line.words[syllable.spot.word]
   ends_word = syllable.to == word.letters.size
   <button
+    id={syllable_id(syllable.spot.line, at)}
     class="plain syllable {pointed.sung[at].role.name}"
     class.turn={pointed.turn == at}
+    class.sounding={player.syllable_in(syllable.spot.line) == at}
     class.corrected={pointed.spoken.corrected[at]}
     class.continues={not ends_word}
     aria-pressed={pointed.spoken.stresses[at]}
-    on.click={correcting.click(syllable)}
+    on.click={correcting.click(syllable, at)}
     ...
   >
     match settings.layout {

@@ -1,6 +1,6 @@
 // The strip above the sheet, which says what a click does and what still needs attention.
 import icons { Icon }
-import ./correcting { Tool }
+import ./correcting { Tool, syllable_id }
 import ./desk
 import ./settings { Layout, TextSize }
 
@@ -49,7 +49,7 @@ view ShortLines() {
     List.filled_by(desk.pointed.size, at => at).filter(at => desk.pointed[at].is_too_short)
 
   fn go_to_next() {
-    Window.focus("syllable-{@lines[@presses % @lines.size]}-0")
+    Window.focus(syllable_id(@lines[@presses % @lines.size], 0))
     @presses += 1
   }
 

@@ -9,7 +9,7 @@
 
 textarea {
   field-sizing: fixed;
-  min-height: 12rem;
+  min-height: 9rem;
   max-height: none;
   height: 100%;
   font: 1.05rem/1.5 var(--book);
