@@ -2,7 +2,7 @@
 import storage
 import extra/undo
 import ./pointing
-import ./psalter { Psalm }
+import ./psalter { Psalm, Retuning }
 import ./samples
 import ./shaping { Change, Head }
 import ./syllables { Syllable }
@@ -46,18 +46,21 @@ pub fn forget_corrections() { change(none, it => it.lyrics.forget_corrections())
 
 pub fn divide(key: Str, starts: List<Int>?) { change(none, it => it.lyrics.divide(key, starts)) }
 
-pub fn choose_tune(chosen: Tune) {
-  if chosen == @tune { return }
-  remember(none)
-  id = @open_id
-  @saved.change(it => it.retune(id, chosen))
-}
+pub fn choose_tune(chosen: Tune) { retune(none, chosen, :another) }
 
-pub fn rename_tune(name: Str) { change(:tune_name, it => it.tune.name = name) }
+pub fn rename_tune(name: Str) { retune(:tune_name, Tune { ..@tune, name }, :reshaped) }
 
 pub fn shape(step: Change) {
   burst = if step is :move(head, _) { some(Burst.pitch(head)) } else { none }
-  change(burst, it => it.tune = shaping.changed(it.tune, step))
+  retune(burst, shaping.changed(@tune, step), :reshaped)
+}
+
+// Every change of tune comes through here, since `Psalter.retune` is proved to leave the lyrics.
+fn retune(burst: Burst?, changed: Tune, how: Retuning) {
+  if changed == @tune { return }
+  remember(burst)
+  id = @open_id
+  @saved.change(it => it.retune(id, changed, how))
 }
 
 pub fn discard_tune(spare: Tune) { @saved.change(it => it.discard_tune(spare)) }

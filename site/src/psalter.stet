@@ -79,14 +79,17 @@ fn zeros_before(word: Str) -> Int {
   if count == 0 { 0 } else { max(4 - count, 0) }
 }
 
-pub fn Psalter.retune(edit self, id: Int, tune: Tune) {
+// Another tune takes the place of the psalm's, while a reshaped one is the same tune changed.
+pub type Retuning = another | reshaped
+
+pub fn Psalter.retune(edit self, id: Int, tune: Tune, how: Retuning) {
   claim if @psalms.get(id) is some(psalm) { psalm.tune == tune }
 
   // The lyrics hold the words, their division and every corrected stress.
   claim every any_id, before in old @psalms { @psalms.get(any_id)?.lyrics == before.lyrics }
 
   if not @psalms.has(id) { return }
-  @put_by(copy @psalms[id].tune)
+  if how is :another { @put_by(copy @psalms[id].tune) }
   @psalms[id].tune = tune
 }
 

@@ -43,7 +43,7 @@ pub fn pitch_of(tune: Tune, head: Head) -> Pitch? {
 }
 
 // A change that can't be made, such as removing the only accent, leaves the tune as it was.
-pub fn changed(tune: Tune, change: Change) -> Tune {
+pub fn changed(take tune: Tune, change: Change) -> Tune {
   shaped = match change {
     :move(head, to) => with_head(tune, head, note => move(edit note, head, to.clamp(0, top_pitch)))
     :toggle_slur(head) => with_head(tune, head, note => toggle_slur(edit note))
@@ -71,7 +71,7 @@ fn with_phrase(take tune: Tune, half: Half, change: fn(edit Phrase)) -> Tune {
   tune
 }
 
-fn with_head(tune: Tune, head: Head, change: fn(edit Note)) -> Tune {
+fn with_head(take tune: Tune, head: Head, change: fn(edit Note)) -> Tune {
   if pitch_of(tune, head) is none { return tune }
   with_phrase(tune, head.half, phrase => {
     var note = phrase.note(head.note)

@@ -47,10 +47,10 @@ pub fn Phrase.set_note(edit self, number: Int, note: Note) {
 fn Phrase.accent_of(self, number: Int) -> Int { (number - @lead_ins.size - 1) / 2 }
 
 // A flex is the short pause in a verse of three lines.
-pub table Part | label: Str    | sign: Str {
-  flex         | "Flex"        | "†"
-  first_half   | "First half"  | "*"
-  second_half  | "Second half" | ""
+pub table Part | sign: Str {
+  flex         | "†"
+  first_half   | "*"
+  second_half  | ""
 }
 
 pub data Tune is Json {

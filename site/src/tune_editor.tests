@@ -68,7 +68,7 @@ test "a shaped tune is kept when another is tried, until it's discarded" {
   tab.click("More accents, second half")
   tab.type("Name of the tune", "Advent")
   tab.click("Choose a tune")
-  expect not tab.is_visible("Discard Advent")
+  expect tab.texts(css(".own .name")) == ["Advent"] and not tab.is_visible("Discard Advent")
   tab.click("Tone II")
   tab.click("Advent")
   expect accented(tab) == ["shep", "shall", "want"]
