@@ -21,6 +21,11 @@ test "typed words are divided, stressed and marked" {
   expect tab.texts(css(".line .sign")) == ["*"]
 }
 
+test "words are spaced as they were typed" {
+  tab = open_with("thy loving-kindness is—good")
+  expect tab.texts(css(".spaced .letters")) == ["thy", "kind", "ness"]
+}
+
 test "arrows follow the tune up and down" {
   tab = open_with("The Lord is my shepherd\nI shall not want")
   expect tab.texts(css(".syllable:has([data-move=up])")) == ["shep", "not"]

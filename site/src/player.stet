@@ -32,12 +32,11 @@ action play(first: Int, last: Int) {
   id = desk.open_id
   var line = first
   while line <= last {
-    sounds = singing.sounds(desk.pointed.get(line) else return)
-    tune = copy desk.tune
+    sounds = singing.sounds(desk.pointed.get(line) else return, desk.tune)
     Window.scroll_into_view(syllable_id(line, 0))
     for it in sounds {
       @position = (line, it.at)
-      organ.play(tune.frequency(it.pitch), it.length)
+      organ.play(it.frequency, it.length)
       await sleep(it.length + it.rest)
       if desk.open_id != id { return }
     }

@@ -1,9 +1,9 @@
 // Times a line's notes, in the free rhythm of speech.
 import ./pointing { Pointed }
-import ./tune { Part, Pitch }
+import ./tune { Part, Tune }
 
 // One pitch of the syllable at `at`, and the silence after it.
-pub data Sound { at: Int, pitch: Pitch, length: Duration, rest: Duration = 0s }
+pub data Sound { at: Int, frequency: F64, length: Duration, rest: Duration = 0s }
 
 const weak = 240ms
 const stressed = 330ms
@@ -16,11 +16,14 @@ table pause_after(part: Part) -> Duration {
   :second_half => 550ms
 }
 
-pub fn sounds(pointed: Pointed) -> List<Sound> {
+pub fn sounds(pointed: Pointed, tune: Tune) -> List<Sound> {
   var found = List<Sound>()
   for at, sung in pointed.sung {
     length = if pointed.spoken.stresses[at] { stressed } else { weak }
-    for pitch in sung.pitches { found.push(Sound { at, pitch, length }) }
+    for pitch in sung.pitches {
+      found.push(Sound { at, frequency: tune.frequency(pitch), length })
+    }
+
     if is_before_comma(pointed, at) { found[found.size - 1].rest = comma }
   }
 

@@ -77,3 +77,14 @@ test "a shaped tune is kept when another is tried, until it's discarded" {
   tab.click(css("dialog button", text: "Discard"))
   expect tab.count(css(".own")) == 0
 }
+
+test "a drag that the browser interrupts lets go of its note" {
+  tab = open_editor()
+  note = "First half, note 1, recite"
+  tab.point_at(note, 10.0, 20.0)
+  tab.pointer_down()
+  tab.point_at(note, 10.0, 27.0)
+  tab.fire_event(note, "pointercancel")
+  tab.point_at(note, 10.0, 60.0)
+  expect pitches(tab).starts_with("B ")
+}

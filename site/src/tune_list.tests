@@ -43,3 +43,27 @@ test "each tune says how many lines are too short for it" {
   tab.click("Tone I")
   expect tab.count(css(".flag")) == 2
 }
+
+test "the staves show each half's own reciting note, and the flat on every line" {
+  tab = open_with("Praise the Lord\nO my soul")
+  tab.click("Choose a tune")
+  tab.click("Tonus peregrinus")
+
+  // A reciting note's path begins 5 above its pitch, which is 30 for A and 34 for G.
+  expect tab.count(css(".sheet .phrase:not(:last-child) .breve[d^='M7 25v']")) == 1
+  expect tab.count(css(".sheet .phrase:last-child .breve[d^='M7 29v']")) == 1
+  tab.click("Notes")
+  expect tab.count(css(".line .flat")) == 2
+  tab.click("Tone II")
+  expect tab.count(css(".line .flat")) == 0
+}
+
+test "a flag speaks of its own half of the tune" {
+  tab = open_with("O praise him\nO praise him")
+  tab.click("Choose a tune")
+  tab.click("Tone I")
+  expect tab.texts(css(".flag")) == [
+    "Too short: the tune needs 2 stresses, and this line has 1.",
+    "Too short: the tune needs 2 syllables before “praise”, and this line has 1.",
+  ]
+}
