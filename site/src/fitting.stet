@@ -28,6 +28,8 @@ pub fn Shape.role(self, note: Int) -> Role {
 // after it, and so has to carry its following note too.
 pub data Span { first: Int, last: Int }
 
+pub spec fn Span.has(self, note: Int) -> Bool { @first <= note <= @last }
+
 // A line is too short unless it has a stress for each accent, after a syllable for each lead-in.
 pub fn Shape.is_too_long_for(self, stresses: [Bool]) -> Bool {
   stresses_from(stresses, @lead_ins) < @accents
@@ -50,9 +52,18 @@ pub fn fit(stresses: [Bool], shape: Shape) -> List<Span> {
 
   // No accented note falls on a weak syllable, and no stress in the ending is passed over.
   claim every i, span in result { suits(span, stresses[i], shape) }
+  claim every i, span in result {
+    (shape.role(span.first) is :accent) == is_among_last(stresses, i, shape.accents)
+  }
 
   // Notes are left out of the ending if the line is too short, and only then.
   claim shape.is_too_long_for(stresses) == (result.is_empty() or result[0].first > 1)
+  claim every span in result { result[0].first <= span.first }
+  claim if result.first() is some(start) {
+    every note in start.first..=shape.last_note() {
+      any span in result { span.has(note) }
+    }
+  }
 
   var spans = List.filled(stresses.size, Span { first: 0, last: 0 })
   var next_note = shape.last_note() + 1
@@ -68,6 +79,14 @@ pub fn fit(stresses: [Bool], shape: Shape) -> List<Span> {
     invariant every i in at..spans.size { suits(spans[i], stresses[i], shape) }
     invariant every i in at + 1..spans.size { follows(spans[i - 1], spans[i], shape) }
     invariant has_reached(next_note, stresses, at, shape)
+    invariant every i in at..spans.size {
+      (shape.role(spans[i].first) is :accent) == is_among_last(stresses, i, shape.accents)
+    }
+
+    invariant every i in at..spans.size { next_note <= spans[i].first }
+    invariant every note in next_note..=shape.last_note() {
+      any i in at..spans.size { spans[i].has(note) }
+    }
 
     at -= 1
     spans[at] = span_before(next_note, stresses[at], shape)
@@ -88,17 +107,23 @@ fn span_before(next_note: Int, is_stressed: Bool, shape: Shape) -> Span {
 }
 
 // The tune moves on by one note, or stays on a note that any number of syllables can share.
-spec fn follows(before: Span, after: Span, shape: Shape) -> Bool {
+pub spec fn follows(before: Span, after: Span, shape: Shape) -> Bool {
   after.first == before.last + 1
     or (after.first == before.last and shape.role(after.first) is :reciting | :following)
 }
 
-spec fn suits(span: Span, is_stressed: Bool, shape: Shape) -> Bool {
+// An accent needs a stress, and is the only note that shares its syllable with another.
+pub spec fn suits(span: Span, is_stressed: Bool, shape: Shape) -> Bool {
   match shape.role(span.first) {
     :accent => is_stressed and span.last <= span.first + 1
     :following => not is_stressed and span.last == span.first
     else => span.last == span.first
   }
+}
+
+// Whether the syllable at `at` is one of the line's last `count` stresses.
+pub spec fn is_among_last(stresses: [Bool], at: Size, count: Int) -> Bool {
+  at < stresses.size and stresses[at] and stresses_from(stresses, at) <= count
 }
 
 // Says how far back the syllables from `at` onward get in the tune. Each stress uses up an accent,

@@ -29,8 +29,8 @@ pub fn speak(lyrics: Lyrics) -> List<Spoken> {
   lines
 }
 
-// What one syllable is sung to. `note` is the number of its first note in the phrase.
-pub data Sung { note: Int, role: Role, pitches: List<Pitch> } where pitches.size > 0
+// What one syllable is sung to. `role` is that of the first of its notes.
+pub data Sung { notes: Span, role: Role, pitches: List<Pitch> } where pitches.size > 0
 
 // `turn` is the syllable at which the line leaves its reciting note.
 pub data Pointed {
@@ -43,23 +43,47 @@ pub data Pointed {
 
 pub fn point(spoken: Spoken, tune: Tune) -> Pointed {
   spec chant = tune.phrase(spoken.line.part)
+  spec shape = chant.shape()
 
   // Whatever the tune, the words and their stresses are those that were given.
   claim identical(result.spoken, spoken)
 
-  // Every syllable is sung, the notes never go backward, and accents fall on stresses.
-  claim result.sung.size == spoken.syllables.size
+  // Every syllable is sung, to the pitches of its notes.
+  claim result.sung.size == spoken.syllables.size and result.reciting == chant.reciting
   claim every i, sung in result.sung {
-    0 <= sung.note <= chant.shape().last_note()
-      and sung.role == chant.shape().role(sung.note)
-      and sung.pitches[0] == chant.note(sung.note).pitch
-      and (sung.role is not :accent or spoken.stresses[i])
+    0 <= sung.notes.first <= sung.notes.last <= shape.last_note()
+      and sung.role == shape.role(sung.notes.first)
+      and has_pitches(sung, chant, result.sung.get(i + 1)?.notes == sung.notes)
   }
 
-  claim every i in 1..result.sung.size { result.sung[i - 1].note <= result.sung[i].note }
+  // The notes come in order, none is skipped, and the line ends on the last.
+  claim every i in 1..result.sung.size {
+    fitting.follows(result.sung[i - 1].notes, result.sung[i].notes, shape)
+  }
 
-  // A line that isn't flagged has lost no note from the start of its ending.
-  claim result.is_too_short == (result.sung.is_empty() or result.sung[0].note > 1)
+  claim if result.sung.last() is some(sung) { sung.notes.last == shape.last_note() }
+
+  // Accents fall on the line's last stresses, and a final stress sings the note after it too.
+  claim every i, sung in result.sung { fitting.suits(sung.notes, spoken.stresses[i], shape) }
+  claim every i, sung in result.sung {
+    (sung.role is :accent) == fitting.is_among_last(spoken.stresses, i, shape.accents)
+  }
+
+  claim if spoken.stresses.last() == true {
+    result.sung.last()?.notes == Span { first: shape.last_note() - 1, last: shape.last_note() }
+  }
+
+  // No note of the ending goes unsung without a flag, and no line is flagged that sings them all.
+  claim result.is_too_short == (result.sung.is_empty() or result.sung[0].notes.first > 1)
+  claim if result.is_too_short {
+    every sung in result.sung { not sung.notes.has(1) }
+  }
+
+  claim if not result.is_too_short {
+    every note in 1..=shape.last_note() {
+      any sung in result.sung { sung.notes.has(note) }
+    }
+  }
 
   // The mark is on the first syllable that has any pitch but the reciting note's.
   claim every i in 0..(result.turn else result.sung.size) {
@@ -72,6 +96,7 @@ pub fn point(spoken: Spoken, tune: Tune) -> Pointed {
   spans = fitting.fit(spoken.stresses, phrase.shape())
   sung =
     List.filled_by(spans.size, i => sing(phrase, spans[i], is_shared: spans.get(i + 1) == spans[i]))
+  prove every i, span in spans { sung[i].notes == span }
   Pointed {
     spoken,
     reciting: phrase.reciting,
@@ -79,6 +104,18 @@ pub fn point(spoken: Spoken, tune: Tune) -> Pointed {
     turn: sung.find_where(it => it.pitches.any(pitch => pitch != phrase.reciting)),
     is_too_short: phrase.shape().is_too_long_for(spoken.stresses),
   }
+}
+
+// A note that goes on into the next syllable leaves its slur for that one. Where a syllable has two
+// notes, a pitch of the second isn't struck again if it's already sounding.
+spec fn has_pitches(sung: Sung, phrase: Phrase, goes_on: Bool) -> Bool {
+  first = phrase.note(sung.notes.first)
+  if goes_on { return sung.pitches == [first.pitch] }
+  if sung.notes.last == sung.notes.first { return sung.pitches == first.pitches() }
+  second = phrase.note(sung.notes.last)
+  onset = if second.pitch == (first.slur else first.pitch) { [] } else { [second.pitch] }
+  slur = if second.slur is some(pitch) and pitch != second.pitch { [pitch] } else { [] }
+  sung.pitches == first.pitches() + onset + slur
 }
 
 spec fn stays_on(reciting: Pitch, sung: Sung) -> Bool {
@@ -95,7 +132,7 @@ fn sing(phrase: Phrase, span: Span, is_shared: Bool) -> Sung {
     }
   }
 
-  Sung { note: span.first, role: phrase.shape().role(span.first), pitches }
+  Sung { notes: span, role: phrase.shape().role(span.first), pitches }
 }
 
 pub fn count_too_short(lines: [Spoken], tune: Tune) -> Int {
@@ -120,6 +157,10 @@ pub type Move = up | down
 
 // How the pitch moves into a syllable and within it, for the arrows over it.
 pub fn Pointed.moves(self, at: Int) -> List<Move> {
+  spec path =
+    [if at == 0 { @reciting } else { @sung[at - 1].pitches.last() else 0 }] + @sung[at].pitches
+  claim result == range_list(1, path.size).flat_map(i => arrow(path[i - 1], path[i]))
+
   var moves = List<Move>()
   var previous = if at == 0 { @reciting } else { @sung[at - 1].last_pitch() }
   for pitch in @sung[at].pitches {
@@ -131,6 +172,10 @@ pub fn Pointed.moves(self, at: Int) -> List<Move> {
   }
 
   moves
+}
+
+spec fn arrow(from: Int, to: Int) -> [Move] {
+  if to > from { [:up] } else if to < from { [:down] } else { [] }
 }
 
 fn Sung.last_pitch(self) -> Pitch { @pitches[@pitches.size - 1] }

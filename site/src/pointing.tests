@@ -33,6 +33,12 @@ test "the mark waits for a change of pitch, and a level tune has none" {
     == ["O:G praise:G the:G Lord:G"]
 }
 
+test "a final stress sings its accent and the note after it, without striking a pitch twice" {
+  endings = ["A F", "AB FE", "AB BE", "A A", "AB BB"]
+  expect endings.flat_map(it => sung("the Lord", tone("", "G | | G G", "G | | {it}")))
+    == ["the:G |Lord:AF", "the:G |Lord:ABFE", "the:G |Lord:ABE", "the:G |Lord:A", "the:G |Lord:AB"]
+}
+
 test "a short line is told what it lacks" {
   lines = speak(Lyrics("Praise him\nO praise him\nand to his name"))
   shape = Shape { lead_ins: 2, accents: 1 }

@@ -11,6 +11,8 @@ pub type Pitch = Int where 0 <= it <= top_pitch
 pub data Note is Json { pitch: Pitch, slur: Pitch? = none }
 
 pub fn Note.pitches(self) -> List<Pitch> {
+  claim result.first() == @pitch and result.get(1) == @slur and result.size <= 2
+
   if @slur is some(second) { [@pitch, second] } else { [@pitch] }
 }
 
@@ -29,6 +31,25 @@ pub fn Phrase.note(self, number: Int) -> Note {
     :lead_in => @lead_ins[number - 1]
     :accent => @accents[@accent_of(number)].note
     :following => @accents[@accent_of(number)].following
+  }
+}
+
+// The claims elsewhere speak of notes by number. This ties those numbers, and their roles, to the
+// phrase as it was written.
+pub proof fn notes_are_as_written(phrase: Phrase) {
+  spec shape = phrase.shape()
+  claim shape.last_note() == phrase.lead_ins.size + 2 * phrase.accents.size
+  claim shape.role(0) is :reciting and phrase.note(0) == Note { pitch: phrase.reciting }
+  claim every i, lead_in in phrase.lead_ins {
+    shape.role(1 + i) is :lead_in and phrase.note(1 + i) == lead_in
+  }
+
+  claim every i, accent in phrase.accents {
+    number = 1 + phrase.lead_ins.size + 2 * i
+    shape.role(number) is :accent
+      and phrase.note(number) == accent.note
+      and shape.role(number + 1) is :following
+      and phrase.note(number + 1) == accent.following
   }
 }
 
@@ -65,6 +86,9 @@ pub fn Tune.title(self) -> Text {
 }
 
 pub fn Tune.phrase(self, part: Part) -> Phrase {
+  claim if part is :first_half { result == @first_half }
+  claim if part is :second_half { result == @second_half }
+
   match part {
     :flex => @flex()
     :first_half => @first_half
