@@ -21,7 +21,7 @@ pub live psalm = @book.psalms[@open_id]
 live lyrics = @psalm.lyrics
 pub live tune = @psalm.tune
 pub live spoken = pointing.speak(@lyrics)
-pub live pointed = @spoken.map(line => pointing.point(line, @tune))
+pub live pointed = pointing.point_all(@spoken, @tune)
 
 pub fn open(id: Int) {
   if id != @open_id { forget_history() }

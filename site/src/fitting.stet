@@ -65,6 +65,15 @@ pub fn fit(stresses: [Bool], shape: Shape) -> List<Span> {
     }
   }
 
+  // With a stress for each accent, a short line leaves out only lead-in notes.
+  claim if result.first() is some(start)
+      and start.first > 1
+      and stresses_from(stresses, 0) >= shape.accents {
+    first_accent = shape.lead_ins + 1 - start.first
+    0 <= first_accent < result.size
+      and every i in 0..=first_accent { result[i].first == start.first + i }
+  }
+
   var spans = List.filled(stresses.size, Span { first: 0, last: 0 })
   var next_note = shape.last_note() + 1
   var at = stresses.size
@@ -86,6 +95,10 @@ pub fn fit(stresses: [Bool], shape: Shape) -> List<Span> {
     invariant every i in at..spans.size { next_note <= spans[i].first }
     invariant every note in next_note..=shape.last_note() {
       any i in at..spans.size { spans[i].has(note) }
+    }
+
+    invariant if 0 < next_note <= shape.lead_ins + 1 {
+      every i in at..=at + shape.lead_ins + 1 - next_note { spans[i].first == next_note + i - at }
     }
 
     at -= 1

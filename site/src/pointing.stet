@@ -32,14 +32,22 @@ pub fn speak(lyrics: Lyrics) -> List<Spoken> {
 // What one syllable is sung to. `role` is that of the first of its notes.
 pub data Sung { notes: Span, role: Role, pitches: List<Pitch> } where pitches.size > 0
 
-// `turn` is the syllable at which the line leaves its reciting note.
+// What a line that's too short is lacking. `before` is the syllable that has the first accent.
+pub type Shortfall =
+  | stresses(needed: Int, found: Int)
+  | syllables(needed: Int, found: Int, before: Text)
+
+// `turn` is the syllable at which the line leaves its reciting note. A line is flagged if it has a
+// `shortfall`.
 pub data Pointed {
   spoken: Spoken,
   reciting: Pitch,
   sung: List<Sung>,
   turn: Int?,
-  is_too_short: Bool,
+  shortfall: Shortfall?,
 }
+
+pub fn Pointed.is_too_short(self) -> Bool { @shortfall is not none }
 
 pub fn point(spoken: Spoken, tune: Tune) -> Pointed {
   spec chant = tune.phrase(spoken.line.part)
@@ -74,15 +82,28 @@ pub fn point(spoken: Spoken, tune: Tune) -> Pointed {
   }
 
   // No note of the ending goes unsung without a flag, and no line is flagged that sings them all.
-  claim result.is_too_short == (result.sung.is_empty() or result.sung[0].notes.first > 1)
-  claim if result.is_too_short {
+  claim result.is_too_short() == shape.is_too_long_for(spoken.stresses)
+  claim result.is_too_short() == (result.sung.is_empty() or result.sung[0].notes.first > 1)
+  claim if result.is_too_short() {
     every sung in result.sung { not sung.notes.has(1) }
   }
 
-  claim if not result.is_too_short {
+  claim if not result.is_too_short() {
     every note in 1..=shape.last_note() {
       any sung in result.sung { sung.notes.has(note) }
     }
+  }
+
+  // What a flag says is true of the line as it's marked.
+  claim if result.shortfall is some(:stresses(needed, found)) {
+    needed == chant.accents.size and found == spoken.stresses.count(it => it) and found < needed
+  }
+
+  claim if result.shortfall is some(:syllables(needed, found, before)) {
+    needed == chant.lead_ins.size
+      and 0 <= found < min(needed, result.sung.size)
+      and result.sung[found].notes.first == needed + 1
+      and before == spoken.syllables[found].text
   }
 
   // The mark is on the first syllable that has any pitch but the reciting note's.
@@ -102,7 +123,7 @@ pub fn point(spoken: Spoken, tune: Tune) -> Pointed {
     reciting: phrase.reciting,
     sung,
     turn: sung.find_where(it => it.pitches.any(pitch => pitch != phrase.reciting)),
-    is_too_short: phrase.shape().is_too_long_for(spoken.stresses),
+    shortfall: shortfall(spoken, spans, phrase.shape()),
   }
 }
 
@@ -135,22 +156,56 @@ fn sing(phrase: Phrase, span: Span, is_shared: Bool) -> Sung {
   Sung { notes: span, role: phrase.shape().role(span.first), pitches }
 }
 
+fn shortfall(spoken: Spoken, spans: [Span], shape: Shape) -> Shortfall? {
+  if not shape.is_too_long_for(spoken.stresses) { return none }
+  stresses = spoken.stresses.count(is_stressed => is_stressed)
+  if stresses < shape.accents { return :stresses(shape.accents, stresses) }
+  accent = spans.find_where(span => shape.role(span.first) is :accent)
+    else panic("a stress gets an accent")
+  :syllables(shape.lead_ins, accent, spoken.syllables[accent].text)
+}
+
+pub fn Shortfall.sentence(self) -> Text {
+  // The two figures are never swapped or dropped.
+  claim match self {
+    :stresses(needed, found) | :syllables(needed, found, _) => result.starts_with(
+      "Too short: the tune needs " + decimal_with_commas(needed) + " "
+    ) and result.ends_with("this line has {found}.")
+  }
+
+  match self {
+    :stresses(needed, found) => "Too short: the tune needs {needed.with_noun("stress", "stresses")}, and this line has {found}."
+    :syllables(needed, found, before) => "Too short: the tune needs {needed.with_noun("syllable", "syllables")} before “{before}”, and this line has {found}."
+  }
+}
+
+// The whole sheet.
+pub fn point_all(lines: [Spoken], tune: Tune) -> List<Pointed> {
+  claim result.size == lines.size
+  claim every i, line in lines { identical(result[i], point(line, tune)) }
+
+  // A tune's card gives the number of flags that choosing it would bring.
+  claim result.count(it => it.is_too_short()) == count_too_short(lines, tune)
+
+  lines.map(line => point(line, tune))
+}
+
+// Every tune's card asks this, so it doesn't work out the notes.
 pub fn count_too_short(lines: [Spoken], tune: Tune) -> Int {
   lines.count(it => tune.phrase(it.line.part).shape().is_too_long_for(it.stresses))
 }
 
-// Says what a line that's too short is lacking.
-pub fn shortfall(spoken: Spoken, shape: Shape) -> Text {
-  stresses = spoken.stresses.count(is_stressed => is_stressed)
-  if stresses < shape.accents {
-    return "Too short: the tune needs {shape.accents.with_noun("stress", "stresses")}, and this line has {stresses}."
+// The positions of the lines that are flagged.
+pub fn flagged(sheet: [Pointed]) -> List<Int> {
+  claim result == range_list(0, sheet.size).filter(at => sheet[at].is_too_short())
+  claim result.size == sheet.count(it => it.is_too_short())
+
+  var found = List<Int>()
+  for at, line in sheet {
+    if line.is_too_short() { found.push(at) }
   }
 
-  spans = fitting.fit(spoken.stresses, shape)
-  accent = spans.find_where(span => shape.role(span.first) is :accent)
-    else panic("a stress gets an accent")
-  needed = shape.lead_ins.with_noun("syllable", "syllables")
-  "Too short: the tune needs {needed} before “{spoken.syllables[accent].text}”, and this line has {accent}."
+  found
 }
 
 pub type Move = up | down

@@ -39,13 +39,18 @@ test "a final stress sings its accent and the note after it, without striking a 
     == ["the:G |Lord:AF", "the:G |Lord:ABFE", "the:G |Lord:ABE", "the:G |Lord:A", "the:G |Lord:AB"]
 }
 
+fn flag(spoken: Spoken, ending: Str) -> Text? {
+  point(spoken, tone("", "G | {ending}", "G | {ending}")).shortfall?.sentence()
+}
+
 test "a short line is told what it lacks" {
   lines = speak(Lyrics("Praise him\nO praise him\nand to his name"))
-  shape = Shape { lead_ins: 2, accents: 1 }
-  expect shortfall(lines[1], shape)
+  expect flag(lines[1], "G A | G G")
     == "Too short: the tune needs 2 syllables before “praise”, and this line has 1."
-  expect shortfall(lines[2], Shape { lead_ins: 0, accents: 2 })
-    == "Too short: the tune needs 2 stresses, and this line has 1."
+  expect flag(lines[2], "| A G A G") == "Too short: the tune needs 2 stresses, and this line has 1."
+  expect flag(speak(Lyrics("Praise him"))[0], "A | G G")
+    == "Too short: the tune needs 1 syllable before “Praise”, and this line has 0."
+  expect flag(lines[1], "A | G G") is none
   expect built_in[..4].map(tune => count_too_short(lines, tune)) == [0, 1, 0, 1]
 }
 
@@ -53,7 +58,7 @@ test "a line that fits sings the whole of its ending" (picks: List<u8>, tune: Tu
   words = picks.map(pick => ["the", "Lord", "mercy", "rejoice", "holiness"][Int(pick) % 5])
   for spoken in speak(Lyrics(words.join(" "))) {
     pointed = point(spoken, tune)
-    if pointed.is_too_short { continue }
+    if pointed.is_too_short() { continue }
     phrase = tune.second_half
     ending = phrase.lead_ins + phrase.accents.flat_map(it => [it.note, it.following].list())
     heard = pointed.sung.filter(it => it.role is not :reciting).flat_map(it => it.pitches)

@@ -28,7 +28,7 @@ pub view SheetLine(pointed: Pointed, index: Int) {
     class="line {line.part.name}"
     class.opens-stanza={line.opens_stanza}
     class.with-notes={settings.layout is :notes}
-    class.too-short={pointed.is_too_short}
+    class.too-short={pointed.is_too_short()}
   >
     <span class="verse-number">{line.number}</span>
     <div class="words" role="toolbar" aria-label="Line {index + 1}" on.keydown={move_cursor(event)}>
@@ -60,9 +60,7 @@ pub view SheetLine(pointed: Pointed, index: Int) {
     >
       <Icon name={icons.volume_2}/>
     </button>
-    if pointed.is_too_short {
-      <p class="flag">{pointing.shortfall(pointed.spoken, desk.tune.phrase(line.part).shape())}</p>
-    }
+    if pointed.shortfall is some(shortfall) { <p class="flag">{shortfall.sentence()}</p> }
   </div>
 }
 

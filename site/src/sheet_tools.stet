@@ -2,6 +2,7 @@
 import icons { Icon }
 import ./correcting { Tool, syllable_id }
 import ./desk
+import ./pointing
 import ./settings { Layout, TextSize }
 
 pub view SheetTools() {
@@ -45,8 +46,7 @@ pub view SheetTools() {
 // Each press goes to the next line that's flagged.
 view ShortLines() {
   var presses = 0
-  live lines =
-    List.filled_by(desk.pointed.size, at => at).filter(at => desk.pointed[at].is_too_short)
+  live lines = pointing.flagged(desk.pointed)
 
   fn go_to_next() {
     Window.focus(syllable_id(@lines[@presses % @lines.size], 0))

@@ -44,6 +44,24 @@ test "each tune says how many lines are too short for it" {
   expect tab.count(css(".flag")) == 2
 }
 
+test "every card's count is the number of flags that its tune brings" {
+  tab = open_with("Praise him\nO praise him\nof the\nPraise the Lord\nfor his mercy endureth")
+  tab.click("Choose a tune")
+  promised = tab.texts(css(".fit"))
+  for at, tune in tones.built_in {
+    tab.click(tune.name)
+    flags = tab.count(css(".flag"))
+    if flags == 0 {
+      expect promised[at] == "Fits every line" and tab.count(css(".short-lines")) == 0
+    } else {
+      expect promised[at] == "{flags.with_noun("line", "lines")} too short"
+      expect tab.is_visible("{flags.with_noun("line is", "lines are")} too short")
+    }
+  }
+
+  expect Set.of(promised).size > 2
+}
+
 test "the staves show each half's own reciting note, and the flat on every line" {
   tab = open_with("Praise the Lord\nO my soul")
   tab.click("Choose a tune")
