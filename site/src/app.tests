@@ -21,6 +21,16 @@ test "typed words are divided, stressed and marked" {
   expect tab.texts(css(".line .sign")) == ["*"]
 }
 
+test "the sheet shows every word once, on both sides of the bar and in either layout" {
+  tab = open_with("1 O\n2 Hmm, 7 rhythms * שלום heav’n\n\nlovingkindness † é—é (Selah)")
+  for layout in ["Marks", "Notes"] {
+    tab.click(layout)
+    shown = [0, 1, 2, 3, 4].map(line => tab.texts(css("[id^='syllable-{line}-'] .text")).join(""))
+    expect shown == ["O", "Hmm,7rhythms", "שלוםheav’n", "lovingkindness", "é—é(Selah)"]
+    expect tab.count(css(".line")) == 5 and tab.count(css(".word")) == 10
+  }
+}
+
 test "words are spaced as they were typed" {
   tab = open_with("thy loving-kindness is—good")
   expect tab.texts(css(".spaced .letters")) == ["thy", "kind", "ness"]

@@ -6,16 +6,24 @@ import ./tune { Phrase, Pitch, Tune }
 import ./verses { Line }
 
 // A line as it's spoken, before any tune is chosen.
-pub data Spoken {
-  line: Line,
-  syllables: List<Syllable>,
-  stresses: List<Bool>,
-  corrected: List<Bool>,
+pub type Spoken {
+  pub readonly line: Line,
+  pub readonly syllables: List<Syllable>,
+  pub readonly stresses: List<Bool>,
+  pub readonly corrected: List<Bool>,
 } where stresses.size == syllables.size and corrected.size == syllables.size
+  claim syllables.spell(@syllables, @line.words)
 
 pub fn speak(lyrics: Lyrics) -> List<Spoken> {
-  claim every spoken in result {
-    every i, syllable in spoken.syllables { spoken.stresses[i] == lyrics.is_stressed(syllable) }
+  // Every line that's read from the text is here, in order. Its type says that its syllables spell
+  // it.
+  claim result.map(spoken => spoken.line) == verses.lines(lyrics.text)
+  claim every index, spoken in result {
+    every i, syllable in spoken.syllables {
+      syllable.spot.line == index
+        and spoken.stresses[i] == lyrics.is_stressed(syllable)
+        and spoken.corrected[i] == lyrics.is_corrected(syllable)
+    }
   }
 
   var lines = List<Spoken>()
@@ -237,7 +245,25 @@ fn Sung.last_pitch(self) -> Pitch { @pitches[@pitches.size - 1] }
 
 // The positions of each word's syllables.
 pub fn Spoken.by_word(self) -> List<List<Int>> {
-  var words = List.filled(@line.words.size, List<Int>())
-  for at, syllable in @syllables { words[syllable.spot.word].push(at) }
+  // The sheet is drawn word by word, so this has to give each syllable once, in order.
+  claim result.flat_map(positions => positions) == range_list(0, @syllables.size)
+
+  // Every word has a syllable, and only its own.
+  claim result.size == @line.words.size
+  claim every word, positions in result {
+    not positions.is_empty() and every at in positions { @syllables.get(at)?.spot.word == word }
+  }
+
+  var words = List<List<Int>>()
+  for at, syllable in @syllables {
+    invariant words.size == if at == 0 { 0 } else { @syllables[at - 1].spot.word + 1 }
+    invariant words.flat_map(positions => positions) == range_list(0, at)
+    invariant every word, positions in words {
+      not positions.is_empty() and every i in positions { @syllables.get(i)?.spot.word == word }
+    }
+
+    if syllable.from == 0 { words.push([at]) } else { words[words.size - 1].push(at) }
+  }
+
   words
 }

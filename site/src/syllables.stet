@@ -19,9 +19,47 @@ const acute = '\u{301}'
 const grave = '\u{300}'
 const diaeresis = '\u{308}'
 
+// The syllables run from the first letter of the first word to the last letter of the last, with
+// no letter left out, repeated or changed.
+pub spec fn spell(syllables: [Syllable], words: [Word]) -> Bool {
+  if syllables.is_empty() { return words.is_empty() }
+  (first, last) = (syllables[0], syllables[syllables.size - 1])
+  (every syllable in syllables { is_part_of(syllable, words) })
+    and first.spot.word == 0
+    and first.from == 0
+    and (every i in 1..syllables.size { comes_next(syllables[i - 1], syllables[i], words) })
+    and last.spot.word == words.size - 1
+    and ends_word(last, words)
+}
+
+spec fn is_part_of(syllable: Syllable, words: [Word]) -> Bool {
+  word = words.get(syllable.spot.word) else return false
+  0 <= syllable.from
+    and syllable.to <= word.letters.size
+    and syllable.text == word.letters[syllable.from..syllable.to].join("")
+}
+
+spec fn comes_next(before: Syllable, after: Syllable, words: [Word]) -> Bool {
+  if ends_word(before, words) {
+    after.spot.word == before.spot.word + 1 and after.from == 0
+  } else {
+    after.spot.word == before.spot.word and after.from == before.to
+  }
+}
+
+spec fn ends_word(syllable: Syllable, words: [Word]) -> Bool {
+  words.get(syllable.spot.word)?.letters.size == syllable.to
+}
+
 pub fn of_line(line: Line, line_index: Int, divisions: Divisions) -> List<Syllable> {
+  claim spell(result, line.words)
+  claim every syllable in result { syllable.spot.line == line_index }
+
   var syllables = List<Syllable>(), steps = List<Step>()
   for index, word in line.words {
+    invariant spell(syllables, line.words[..index])
+    invariant every syllable in syllables { syllable.spot.line == line_index }
+
     key = word.key()
     found = of_word(word, Spot { line: line_index, word: index }, divisions.get(key))
     is_in_doubt = found.size == 1 and not has_mark(key, acute)
@@ -41,6 +79,15 @@ pub fn of_line(line: Line, line_index: Int, divisions: Divisions) -> List<Syllab
 }
 
 fn of_word(word: Word, spot: Spot, division: read List<Int>?) -> List<Syllable> {
+  claim result.first()?.from == 0 and result.last()?.to == word.letters.size
+  claim every i in 1..result.size { result[i].from == result[i - 1].to }
+  claim every it in result {
+    it.spot == spot
+      and 0 <= it.from
+      and it.to <= word.letters.size
+      and it.text == word.letters[it.from..it.to].join("")
+  }
+
   spelling = word.letters.map(letter => plain_letter(letter))
   beats = words.beats(spelling)
 
@@ -71,7 +118,7 @@ data Piece { from: Int, to: Int }
 
 // However wrong `starts` may be, each letter is in just one piece, and they stay in order.
 fn cut(letters: [Text], starts: [Int]) -> List<Piece> {
-  claim every piece in result { piece.from < piece.to }
+  claim every piece in result { 0 <= piece.from < piece.to <= letters.size }
   claim every i in 1..result.size { result[i].from == result[i - 1].to }
   claim (result.first()?.from else 0) == 0 and (result.last()?.to else 0) == letters.size
 

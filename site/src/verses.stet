@@ -4,7 +4,7 @@ import ./tune { Part }
 
 // `before` and `after` hold the punctuation and the space around the letters. A letter is a whole
 // grapheme, so an accent is never parted from its vowel.
-pub data Word { before: Text, letters: List<Text>, after: Text = "" }
+pub data Word { before: Text, letters: List<Text>, after: Text = "" } where letters.size > 0
 
 // Two words with the same key are the same word, however they're capitalized.
 pub fn Word.key(self) -> Text {
@@ -12,11 +12,12 @@ pub fn Word.key(self) -> Text {
 }
 
 pub data Line { number: Text, part: Part, opens_stanza: Bool, words: List<Word> }
+  where words.size > 0
 
 pub fn Line.keys(self) -> List<Text> { @words.map(word => word.key()) }
 
 // A line before its part is settled. `asked` is the part that a typed * or † gave it.
-data Draft { number: Text, asked: Part?, words: List<Word> }
+data Draft { number: Text, asked: Part?, words: List<Word> } where words.size > 0
 
 pub fn lines(text: Str) -> List<Line> {
   var found = List<Line>(), stanza = List<Draft>(), number = ""
