@@ -1,5 +1,6 @@
 // Pointing is the marking of a psalm for chanting. This file joins the words to the tune.
 import ./fitting { Role, Shape, Span }
+import ./letters { letters_of }
 import ./lyrics { Lyrics }
 import ./syllables { Syllable }
 import ./tune { Phrase, Pitch, Tune }
@@ -18,6 +19,7 @@ pub fn speak(lyrics: Lyrics) -> List<Spoken> {
   // Every line that's read from the text is here, in order. Its type says that its syllables spell
   // it.
   claim result.map(spoken => spoken.line) == verses.lines(lyrics.text)
+  claim result.flat_map(spoken => verses.letters_in(spoken.line.words)) == letters_of(lyrics.text)
   claim every index, spoken in result {
     every i, syllable in spoken.syllables {
       syllable.spot.line == index

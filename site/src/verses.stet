@@ -1,5 +1,6 @@
 // Reads typed text as lines of words, and decides which part of the tune each line is sung to.
 import unicode
+import ./letters { letters_of }
 import ./tune { Part }
 
 // `before` and `after` hold the punctuation and the space around the letters. A letter is a whole
@@ -19,38 +20,106 @@ pub fn Line.keys(self) -> List<Text> { @words.map(word => word.key()) }
 // A line before its part is settled. `asked` is the part that a typed * or † gave it.
 data Draft { number: Text, asked: Part?, words: List<Word> } where words.size > 0
 
+// The letters that the words hold, leaving out whatever is before or after them.
+pub spec fn letters_in(words: [Word]) -> [Int] {
+  words.flat_map(word => word.letters.flat_map(letter => letters_of(letter)))
+}
+
 pub fn lines(text: Str) -> List<Line> {
+  // Every letter that was typed is in a word, once and in order, and there are no others.
+  claim result.flat_map(line => letters_in(line.words)) == letters_of(text)
+
   var found = List<Line>(), stanza = List<Draft>(), number = ""
-  for row in text.lines() {
-    tidy = unicode.words(row).join(" ")
+  rows = text.lines()
+  for at, row in rows {
+    invariant found.flat_map(line => letters_in(line.words))
+        + stanza.flat_map(draft => letters_in(draft.words))
+      == rows[..at].flat_map(done => letters_of(done))
+
+    tidy = with_single_spaces(row)
     if tidy.is_empty() { found.append(settle(replace(edit stanza, []))) }
     (digits, rest) = cut_number(tidy)
     if not digits.is_empty() { number = digits }
-    for (piece, asked) in cut_at_signs(rest) {
-      words = read_words(piece.trim())
-      if not words.is_empty() {
-        stanza.push(Draft { number: replace(edit number, ""), asked, words })
-      }
+    stanza.append(read_row(rest, edit number))
+  }
+
+  proof letters.of_rows(text)
+  found + settle(stanza)
+}
+
+// The first line that has any words takes the verse's number.
+fn read_row(row: Str, edit number: Text) -> List<Draft> {
+  claim result.flat_map(draft => letters_in(draft.words)) == letters_of(row)
+
+  var drafts = List<Draft>()
+  pieces = cut_at_signs(row)
+  for at, (piece, asked) in pieces {
+    invariant drafts.flat_map(draft => letters_in(draft.words))
+      == pieces[..at].flat_map(it => letters_of(it.0))
+
+    proof letters.of_trimmed(piece)
+    words = read_words(piece.trim())
+    if not words.is_empty() {
+      drafts.push(Draft { number: replace(edit number, ""), asked, words })
     }
   }
 
-  found + settle(stanza)
+  drafts
+}
+
+// This gives `unicode.words(row).join(" ")`, which has no claim that it keeps the letters.
+fn with_single_spaces(row: Str) -> Text {
+  claim letters_of(result) == letters_of(row)
+
+  var tidy = "", is_after_space = false
+  for c in row.chars {
+    invariant letters_of(tidy) + letters_of(_rest) == letters_of(row)
+
+    if c.is_space() or c == '\u{feff}' {
+      prove not unicode.is_letter(c)
+      is_after_space = true
+    } else {
+      if is_after_space and not tidy.is_empty() { push(edit tidy, ' ') }
+      push(edit tidy, c)
+      is_after_space = false
+    }
+  }
+
+  tidy
+}
+
+fn push(edit text: Text, c: Char) {
+  claim letters_of(text) == letters_of(old text) + if unicode.is_letter(c) { [Int(c)] } else { [] }
+
+  proof letters.of_pushed(text, c)
+  text.push_char(c)
 }
 
 // A verse's number isn't sung. It may be followed by a full stop, or run straight into a word.
 fn cut_number(row: Str) -> (Str, Str) {
+  claim letters_of(result.1) == letters_of(row)
+
   (digits, after) = unicode.split_prefix_where(row, c => c.is_digit())
   rest = after.strip_prefix(".") else after
+  spec number = row.bytes[..row.size - rest.size]
+  prove row.bytes == number + rest.bytes
+  proof letters.of_number(number)
+  proof letters.of_joined(number, rest)
   if digits.is_empty() or rest.starts_with(",") { ("", row) } else { (digits, rest) }
 }
 
 fn cut_at_signs(row: Str) -> List<(Text, Part?)> {
+  claim result.flat_map(it => letters_of(it.0)) == letters_of(row)
+
   var pieces = List<(Text, Part?)>(), piece = ""
   for c in row.chars {
+    invariant pieces.flat_map(it => letters_of(it.0)) + letters_of(piece) + letters_of(_rest)
+      == letters_of(row)
+
     match c {
       '*' => pieces.push((replace(edit piece, ""), Part.first_half))
       '†' | '+' => pieces.push((replace(edit piece, ""), Part.flex))
-      else => piece.push_char(c)
+      else => push(edit piece, c)
     }
   }
 
@@ -59,9 +128,13 @@ fn cut_at_signs(row: Str) -> List<(Text, Part?)> {
 }
 
 fn read_words(line: Str) -> List<Word> {
-  var graphemes = List<Str>(), words = List<Word>(), gap = ""
-  for grapheme in unicode.graphemes(line) { graphemes.push(grapheme) }
+  claim letters_in(result) == letters_of(line)
+
+  var words = List<Word>(), gap = ""
+  graphemes = graphemes_of(line)
   for at, grapheme in graphemes {
+    invariant letters_in(words) == graphemes[..at].flat_map(done => letters_of(done))
+
     if not is_in_word(graphemes, at) {
       gap.add(grapheme)
     } else if gap.is_empty() and edit words.last() is some(word) {
@@ -75,8 +148,26 @@ fn read_words(line: Str) -> List<Word> {
   words
 }
 
+fn graphemes_of(line: Str) -> List<Str> {
+  claim result.flat_map(grapheme => letters_of(grapheme)) == letters_of(line)
+
+  var graphemes = List<Str>(), reader = unicode.graphemes(line)
+  while not reader.rest.is_empty() {
+    invariant graphemes.flat_map(done => letters_of(done)) + letters_of(reader.rest)
+      == letters_of(line)
+
+    grapheme = reader.next() else panic("there's text left")
+    proof letters.of_joined(grapheme, reader.rest)
+    graphemes.push(grapheme)
+  }
+
+  graphemes
+}
+
 // What follows the gap's last space, such as an opening quote, goes with the new word.
 fn begin_word(edit words: List<Word>, gap: Str, letter: Str) {
+  claim letters_in(words) == letters_in(old words) + letters_of(letter)
+
   var split = 0
   if edit words.last() is some(previous) {
     split = gap.find_last(' ').map(at => at + 1) else gap.size
@@ -87,15 +178,29 @@ fn begin_word(edit words: List<Word>, gap: Str, letter: Str) {
 }
 
 fn is_in_word(graphemes: [Str], at: Int) -> Bool {
+  require 0 <= at < graphemes.size
+  claim result or letters_of(graphemes[at]).is_empty()
+
   if graphemes[at] is not "'" | "’" { return is_letter(graphemes[at]) }
   0 < at < graphemes.size - 1 and is_letter(graphemes[at - 1]) and is_letter(graphemes[at + 1])
 }
 
 fn is_letter(grapheme: Str) -> Bool {
-  grapheme.chars.any(c => unicode.is_letter(c) or c.is_digit())
+  claim result or letters_of(grapheme).is_empty()
+
+  for c in grapheme.chars {
+    invariant letters_of(grapheme) == letters_of(_rest)
+
+    if unicode.is_letter(c) or c.is_digit() { return true }
+  }
+
+  false
 }
 
 fn settle(stanza: [Draft]) -> List<Line> {
+  claim result.flat_map(line => letters_in(line.words))
+    == stanza.flat_map(draft => letters_in(draft.words))
+
   var settled = List<Line>()
   for at, draft in stanza {
     part = draft.asked else usual_part(settled.last()?.part else :second_half, stanza[at + 1..])
