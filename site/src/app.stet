@@ -4,13 +4,43 @@ import widgets/tabs
 import widgets/tooltips
 import ./correcting { CorrectionCount, DivisionDialog }
 import ./desk
-import ./psalter { Psalm }
+import ./psalter { Psalm, Psalter }
+import ./settings
 import ./sheet { Sheet }
 import ./sheet_tools { SheetTools }
 import ./top_bar { TopBar }
 import ./tune_editor { TuneEditor }
 import ./tune_list { TuneList }
 import ./words_panel { WordsPanel }
+import ./sheet_line
+
+// Changing the tune never changes the words or loses a correction. Psalter proves that only three
+// of its methods can do either, and no control that changes a tune can reach any of the three.
+claim never uses Psalter.retune except [TuneList, TuneEditor]
+
+claim never uses Psalter.set_lyrics except [
+  WordsPanel,
+  sheet_line.SyllableButton,
+  DivisionDialog,
+  CorrectionCount,
+]
+
+claim never uses Psalter.restore except [press, top_bar.HistoryButtons]
+claim never uses Psalter.remove except [top_bar.delete_psalm]
+
+// Nothing else is saved, so there's no way around those methods.
+claim never uses Storage.set except [
+  desk.add,
+  desk.remove,
+  desk.retitle,
+  desk.change_lyrics,
+  desk.retune,
+  desk.restore,
+  desk.discard_tune,
+  desk.open,
+  settings.set_layout,
+  settings.set_size,
+]
 
 table Panel | label: Str {
   words     | "Words"

@@ -1,6 +1,7 @@
 // The psalm that's being worked on, and every change that can be made to it. Each is saved at once.
 import storage
 import extra/undo
+import ./lyrics { Lyrics }
 import ./pointing
 import ./psalter { Psalm, Retuning }
 import ./samples
@@ -36,15 +37,20 @@ pub fn remove(id: Int) {
   @saved.change(it => it.remove(id))
 }
 
-pub fn retitle(title: Str) { change(:title, it => it.title = title) }
+pub fn retitle(title: Str) {
+  if title == @psalm.title { return }
+  remember(:title)
+  id = @open_id
+  @saved.change(it => it.retitle(id, title))
+}
 
-pub fn retype(text: Str) { change(:words, it => it.lyrics.retype(text)) }
+pub fn retype(text: Str) { change_lyrics(:words, it => it.retype(text)) }
 
-pub fn flip_stress(syllable: Syllable) { change(none, it => it.lyrics.flip_stress(syllable)) }
+pub fn flip_stress(syllable: Syllable) { change_lyrics(none, it => it.flip_stress(syllable)) }
 
-pub fn forget_corrections() { change(none, it => it.lyrics.forget_corrections()) }
+pub fn forget_corrections() { change_lyrics(none, it => it.forget_corrections()) }
 
-pub fn divide(key: Str, starts: List<Int>?) { change(none, it => it.lyrics.divide(key, starts)) }
+pub fn divide(key: Str, starts: List<Int>?) { change_lyrics(none, it => it.divide(key, starts)) }
 
 pub fn choose_tune(chosen: Tune) { retune(none, chosen, :another) }
 
@@ -55,7 +61,6 @@ pub fn shape(step: Change) {
   retune(burst, shaping.changed(@tune, step), :reshaped)
 }
 
-// Every change of tune comes through here, since `Psalter.retune` is proved to leave the lyrics.
 fn retune(burst: Burst?, changed: Tune, how: Retuning) {
   if changed == @tune { return }
   remember(burst)
@@ -65,17 +70,18 @@ fn retune(burst: Burst?, changed: Tune, how: Retuning) {
 
 pub fn discard_tune(spare: Tune) { @saved.change(it => it.discard_tune(spare)) }
 
-fn change(burst: Burst?, make_change: fn(edit Psalm)) {
-  var changed = copy @psalm
+fn change_lyrics(burst: Burst?, make_change: fn(edit Lyrics)) {
+  var changed = copy @lyrics
   make_change(edit changed)
-  if changed == @psalm { return }
+  if changed == @lyrics { return }
   remember(burst)
-  save(changed)
+  id = @open_id
+  @saved.change(it => it.set_lyrics(id, changed))
 }
 
-fn save(changed: Psalm) {
+fn restore(earlier: Psalm) {
   id = @open_id
-  @saved.change(it => it.update(id, changed))
+  @saved.change(it => it.restore(id, earlier))
 }
 
 // Changes of one of these kinds are undone together, if they come close enough together.
@@ -101,12 +107,12 @@ fn forget_history() {
 
 pub fn step_back() {
   var restored = copy @psalm
-  if @history.undo(edit restored) { save(restored) }
+  if @history.undo(edit restored) { restore(restored) }
   @last_change = none
 }
 
 pub fn step_forward() {
   var restored = copy @psalm
-  if @history.redo(edit restored) { save(restored) }
+  if @history.redo(edit restored) { restore(restored) }
   @last_change = none
 }

@@ -89,6 +89,22 @@ test "two tabs work on different psalms without losing either's work" {
   expect heading(first) == "Psalm 23, Tone VIII" and corrected(first) == ["my"]
 }
 
+test "two tabs work on one psalm, and a tune from one keeps the other's corrections" {
+  (first, second) = (open_tab("/"), open_tab("/"))
+  first.click("Choose a tune")
+  first.click("Tone II")
+  click_syllable(second, 0, 3)
+  first.click("Tone I")
+  click_syllable(second, 0, 2)
+  second.type("Title", "The Shepherd")
+  expect first.is_disabled("Undo")
+  first.click("Tone V")
+  first.click("Undo")
+  for tab in [first, second] {
+    expect heading(tab) == "The Shepherd, Tone I" and corrected(tab) == ["is", "my"]
+  }
+}
+
 test "the page opens on damaged data, and works on when storage is full" {
   tab = open_tab("/")
   tab.store(:local, "psalter", `{"psalms":[],"next_id":0}`)

@@ -22,6 +22,11 @@ pub type Psalter {
 }
   claim @psalms.size > 0
   claim every id, _ in @psalms { id < @next_id }
+  // A psalm's lyrics hold its words, their division and every corrected stress. No other method
+  // loses or changes them, even one that's added later. app.stet says who may call these three.
+  claim every method except [set_lyrics, restore, remove] {
+    every id, before in old @psalms { @psalms.get(id)?.lyrics == before.lyrics }
+  }
 
 pub Psalter is Json
 
@@ -47,14 +52,38 @@ pub fn Psalter.add(edit self, psalm: Psalm) -> Int {
   @next_id - 1
 }
 
-pub fn Psalter.update(edit self, id: Int, psalm: Psalm) {
-  claim if (old @psalms).has(id) { @psalms.get(id) == psalm }
-  claim every other_id, other in old @psalms { other_id == id or @psalms.get(other_id) == other }
+pub fn Psalter.retitle(edit self, id: Int, title: Str) {
+  claim has_only_changed(old @psalms, @psalms, id, psalm => Psalm { ..psalm, title })
 
-  if @psalms.has(id) { @psalms[id] = psalm }
+  if @psalms.has(id) { @psalms[id].title = title }
+}
+
+pub fn Psalter.set_lyrics(edit self, id: Int, lyrics: Lyrics) {
+  claim has_only_changed(old @psalms, @psalms, id, psalm => Psalm { ..psalm, lyrics })
+
+  if @psalms.has(id) { @psalms[id].lyrics = lyrics }
+}
+
+// Puts back a whole psalm, for Undo and Redo.
+pub fn Psalter.restore(edit self, id: Int, earlier: Psalm) {
+  claim has_only_changed(old @psalms, @psalms, id, _ => earlier)
+
+  if @psalms.has(id) { @psalms[id] = earlier }
+}
+
+spec fn has_only_changed(
+  before: Map<Int, Psalm>,
+  after: Map<Int, Psalm>,
+  id: Int,
+  change: fn(Psalm) -> Psalm,
+) -> Bool {
+  after.size == before.size and every any_id, psalm in before {
+    after.get(any_id) == if any_id == id { change(psalm) } else { psalm }
+  }
 }
 
 pub fn Psalter.remove(edit self, id: Int) {
+  claim not @psalms.has(id)
   claim every other_id, other in old @psalms { other_id == id or @psalms.get(other_id) == other }
 
   if not @psalms.has(id) { return }
@@ -83,10 +112,7 @@ fn zeros_before(word: Str) -> Int {
 pub type Retuning = another | reshaped
 
 pub fn Psalter.retune(edit self, id: Int, tune: Tune, how: Retuning) {
-  claim if @psalms.get(id) is some(psalm) { psalm.tune == tune }
-
-  // The lyrics hold the words, their division and every corrected stress.
-  claim every any_id, before in old @psalms { @psalms.get(any_id)?.lyrics == before.lyrics }
+  claim has_only_changed(old @psalms, @psalms, id, psalm => Psalm { ..psalm, tune })
 
   if not @psalms.has(id) { return }
   if how is :another { @put_by(copy @psalms[id].tune) }

@@ -11,3 +11,16 @@ test "a tune of one's own outlasts the psalm that used it" {
   book.discard_tune(mine)
   expect book.own_tunes().map(tune => tune.name) == ["Advent"]
 }
+
+test "a change to a psalm that another tab has deleted doesn't bring it back" {
+  var book = Psalter(Psalm.blank())
+  id = book.add(Psalm.blank())
+  book.remove(id)
+  before = copy book
+  book.retitle(id, "Gone")
+  book.set_lyrics(id, Lyrics("Gone"))
+  book.retune(id, mine, :another)
+  book.restore(id, Psalm.blank())
+  book.remove(id)
+  expect book == before
+}

@@ -9,27 +9,31 @@ pub view TopBar(on.new_psalm) {
   <header class="top-bar">
     <h1><span class="initial" aria-hidden="true">"Ps"</span>"Psalms Marked for Chanting"</h1>
     <PsalmMenu on.new_psalm={on.new_psalm()}/>
-    <button
-      class="ghost icon"
-      aria-label="Undo"
-      data-tip="Undo"
-      disabled={not desk.can_undo}
-      on.click={desk.step_back()}
-    >
-      <Icon name={icons.undo_2}/>
-    </button>
-    <button
-      class="ghost icon"
-      aria-label="Redo"
-      data-tip="Redo"
-      disabled={not desk.can_redo}
-      on.click={desk.step_forward()}
-    >
-      <Icon name={icons.redo_2}/>
-    </button>
+    <HistoryButtons/>
     <ListenButton/>
     <button class="primary" on.click={Window.print()}><Icon name={icons.printer}/>"Print"</button>
   </header>
+}
+
+view HistoryButtons() {
+  <button
+    class="ghost icon"
+    aria-label="Undo"
+    data-tip="Undo"
+    disabled={not desk.can_undo}
+    on.click={desk.step_back()}
+  >
+    <Icon name={icons.undo_2}/>
+  </button>
+  <button
+    class="ghost icon"
+    aria-label="Redo"
+    data-tip="Redo"
+    disabled={not desk.can_redo}
+    on.click={desk.step_forward()}
+  >
+    <Icon name={icons.redo_2}/>
+  </button>
 }
 
 view ListenButton() {
