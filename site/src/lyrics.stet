@@ -3,7 +3,7 @@
 import json { Json }
 import ./matching { Context }
 import ./syllables { Divisions, Spot, Syllable }
-import ./verses { Line }
+import ./verses { Line, Word }
 
 // A correction belongs to a letter, so it outlasts a change in how its word is divided.
 data Correction is Json { spot: Spot, letter: Int, is_stressed: Bool }
@@ -57,7 +57,20 @@ spec fn are_apart(a: Syllable, b: Syllable) -> Bool {
   a.spot != b.spot or a.to <= b.from or b.to <= a.from
 }
 
+// So the claim on `flip_stress` is about every other syllable of the line. Those of other lines are
+// apart by their spots.
+pub proof fn syllables_are_apart(found: [Syllable], words: [Word], earlier: Size, later: Size) {
+  require syllables.spell(found, words) and earlier < later < found.size
+  claim are_apart(found[earlier], found[later])
+  claim (found[earlier].spot.word, found[earlier].to) <= (found[later].spot.word, found[later].from)
+
+  if earlier < later - 1 { syllables_are_apart(found, words, earlier, later - 1) }
+}
+
 pub fn Lyrics.forget_corrections(edit self) {
+  claim every syllable: Syllable { @is_stressed(syllable) == syllable.seems_stressed }
+  claim @text == old @text and identical(@divisions, old @divisions)
+
   @corrections.clear()
   @waiting.clear()
 }
@@ -65,13 +78,15 @@ pub fn Lyrics.forget_corrections(edit self) {
 // Divides a word wherever it appears, or with none goes back to the estimate.
 pub fn Lyrics.divide(edit self, key: Str, starts: List<Int>?) {
   claim @text == old @text and @corrections == old @corrections
+  claim @divisions.get(key) == starts
+  claim every other, kept in old @divisions { other == key or @divisions.get(other) == kept }
 
   if starts is some(chosen) { @divisions[key] = chosen } else { _ = @divisions.swap_remove(key) }
 }
 
 // Replaces the text, and has each correction follow its word.
 pub fn Lyrics.retype(edit self, text: Str) {
-  claim @text == text
+  claim @text == text and identical(@divisions, old @divisions)
 
   words = matching.between(keys_of(@text), keys_of(text))
   gone = Set.of(words.removed.values())

@@ -1,5 +1,7 @@
 import ./verses
 
+const lexicon_text: [u8] = embed "english/lexicon.txt"
+
 // Gives a line's syllables, with the stressed ones in capitals.
 fn scanned(text: Str, divisions: Divisions = Map()) -> Text {
   var written = ""
@@ -57,6 +59,39 @@ test "the syllables of any text spell its words" (text: Text, starts: List<Int>,
     for index, word in line.words {
       expect found.filter(it => it.spot.word == index).map(it => it.text).join("")
         == word.letters.join("")
+    }
+  }
+}
+
+const endings = ["", "s", "es", "ed", "èd", "eth", "ing", "ly", "ness", "’s", "ings", "ted"]
+
+// The claims say nothing of a call that panics, and one word that did would blank the whole sheet.
+fn expect_divided(stem: Str) {
+  for ending in endings {
+    word = "{stem}{ending}"
+    expect of_line(verses.lines(word)[0], 0, Map()).map(it => it.text).join("") == word
+  }
+}
+
+test "every word of the lexicon is divided at each letter as it's typed, with any ending" {
+  set_time_limit(120s)
+  words =
+    lexicon_text.utf8_lossy().lower_ascii().replace("-", "").words().list().map(it => Text(it))
+  expect words.size > 300
+  for stem in Set.of(
+    words.flat_map(word => List.filled_by(word.size, at => Text(word[..at + 1])))
+  ) {
+    expect_divided(stem)
+  }
+}
+
+test "every short spelling is divided, with any ending" {
+  set_time_limit(120s)
+  pieces = "a e i u y w è be re d l q g ck".words().list()
+  for first in pieces {
+    for second in pieces {
+      expect_divided("{first}{second}")
+      for third in pieces { expect_divided("{first}{second}{third}") }
     }
   }
 }
