@@ -114,3 +114,85 @@ test "the page opens on damaged data, and works on when storage is full" {
   click_syllable(tab, 0, 2)
   expect corrected(tab) == ["is", "my"] and tab.is_visible(role(:alert))
 }
+
+type Pick = Int where 0 <= it < 3
+type Step = flip(Pick) | choose(Pick) | toggle_flat | undo | redo | reload
+
+// All that the steps can change. `flips` says which of the line's first syllables are corrected.
+data Model { tone: Pick = 0, is_altered: Bool = false, flips: List<Bool> = [false, false, false] }
+
+// Undo and Redo put back a whole psalm, so no claim stops them from losing a correction.
+fn expect_as_modeled(steps: [Step]) {
+  (words, names) = (["I", "shall", "not"], ["Tone VIII", "Tone II", "Tone V"])
+  tab = open_with("I shall not want")
+  tab.reload()
+  var now = Model {}, past = List<Model>(), future = List<Model>()
+  for step in steps {
+    before = copy now
+    match step {
+      :flip(at) => {
+        click_syllable(tab, 0, at)
+        now.flips[at] = not now.flips[at]
+      }
+      :choose(tone) => {
+        tab.click("Choose a tune")
+        tab.click(names[tone])
+        now = Model { ..now, tone, is_altered: false }
+      }
+      :toggle_flat => {
+        tab.click("Shape the tune")
+        tab.click("B flat")
+        now.is_altered = not now.is_altered
+      }
+      :undo => {
+        tab.press_in(css("#syllable-0-3"), "control+z")
+        if past.pop() is some(earlier) { future.push(replace(edit now, earlier)) }
+      }
+      :redo => {
+        tab.press_in(css("#syllable-0-3"), "control+shift+z")
+        if future.pop() is some(later) { past.push(replace(edit now, later)) }
+      }
+      :reload => {
+        tab.reload()
+        past.clear()
+        future.clear()
+      }
+    }
+
+    if step is not :undo | :redo and now != before {
+      past.push(before)
+      future.clear()
+    }
+
+    expect heading(tab)
+      == "Psalm 23, {names[now.tone]}{if now.is_altered { ", altered" } else { "" }}"
+    expect tab.texts(css(".letters")) == ["I", "shall", "not", "want"]
+    expect corrected(tab) == [0, 1, 2].filter(at => now.flips[at]).map(at => Text(words[at]))
+    expect tab.is_disabled("Undo") == past.is_empty()
+      and tab.is_disabled("Redo") == future.is_empty()
+  }
+}
+
+test "undoing and redoing a tune keeps the corrections" {
+  expect_as_modeled([
+    :flip(0), :choose(1), :flip(2), :toggle_flat, :undo, :undo, :undo, :redo, :redo, :redo, :reload,
+  ])
+}
+
+// Opening a tab is slow, so these are five long sessions, which between them have every run of
+// three kinds of step.
+test "tunes, corrections and undo agree with a plain model" {
+  set_time_limit(240s)
+  first = each(0..5)
+  var steps = List<Step>()
+  for pair in 0..25 {
+    for kind in [first, pair / 5, pair % 5] {
+      pick: Pick = (pair + steps.size / 2) % 3
+      steps.push([Step.flip(pick), :choose(pick), :toggle_flat, :undo, :redo][kind])
+    }
+
+    if pair == 12 { steps.push(:reload) }
+  }
+
+  expect_as_modeled(steps)
+}

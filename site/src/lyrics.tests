@@ -70,6 +70,32 @@ test "a correction doesn't stray into another psalm" {
   expect followed("praise the Lord", 1, ["lift up the gates"]) == [""]
 }
 
+test "a word that has been corrected since keeps its newer correction" {
+  var lyrics = flipped("my shepherd", 2)
+  lyrics.retype("")
+  lyrics.retype("shepherd")
+  lyrics.flip_stress(lyrics.syllables()[0])
+  lyrics.retype("my shepherd")
+  expect lyrics.corrected() == "0:1:shep"
+}
+
+test "going back to the estimates also forgets the corrections of deleted words" {
+  var lyrics = flipped("my shepherd", 2)
+  lyrics.retype("my")
+  lyrics.forget_corrections()
+  lyrics.retype("my shepherd")
+  expect lyrics.corrected() == ""
+}
+
+test "the corrections of the last 500 deleted words can come back" {
+  text = List.filled_by(501, at => "x{at}").join(" ")
+  var lyrics = Lyrics(text)
+  for syllable in lyrics.syllables() { lyrics.flip_stress(syllable) }
+  lyrics.retype("")
+  lyrics.retype(text)
+  expect lyrics.syllables().filter(it => not lyrics.is_corrected(it)).map(it => it.text) == ["x0"]
+}
+
 test "a correction outlasts a new division of its word" {
   var lyrics = flipped("O heaven", 2)
   lyrics.divide("heaven", [0, 4])
