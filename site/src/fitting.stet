@@ -80,6 +80,8 @@ pub fn fit(stresses: [Bool], shape: Shape) -> List<Span> {
   while at > 0 {
     invariant spans.size == stresses.size and 0 <= at <= spans.size and 0 <= next_note
     invariant next_note == if at < spans.size { spans[at].first } else { shape.last_note() + 1 }
+
+    // The first step backward gave the line's last syllable the last note.
     invariant if at < spans.size { spans[spans.size - 1].last == shape.last_note() }
     invariant every i in at..spans.size {
       0 <= spans[i].first <= spans[i].last <= shape.last_note()
@@ -95,10 +97,6 @@ pub fn fit(stresses: [Bool], shape: Shape) -> List<Span> {
     invariant every i in at..spans.size { next_note <= spans[i].first }
     invariant every note in next_note..=shape.last_note() {
       any i in at..spans.size { spans[i].has(note) }
-    }
-
-    invariant if 0 < next_note <= shape.lead_ins + 1 {
-      every i in at..=at + shape.lead_ins + 1 - next_note { spans[i].first == next_note + i - at }
     }
 
     at -= 1

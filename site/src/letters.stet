@@ -9,8 +9,6 @@ pub spec fn is_letter_code(code: Int) -> Bool { Char.of(code) is some(c) and uni
 pub proof fn of_joined(first: [u8], second: [u8]) {
   require is_utf8(first)
   claim letters_of(first + second) == letters_of(first) + letters_of(second)
-
-  utf8_chars_join(first, second)
 }
 
 pub proof fn of_pushed(text: Str, c: Char) {
@@ -24,11 +22,7 @@ pub proof fn of_number(number: [u8]) {
   require every byte in number { byte.is_digit() or byte == '.' }
   claim letters_of(number).is_empty()
 
-  if number.size > 0 {
-    utf8_ascii(number)
-    utf8_chars_around(number, 0, is_letter_code)
-    of_number(number[1..])
-  }
+  if number.size > 0 { of_number(number[1..]) }
 }
 
 pub proof fn of_trimmed(text: Str) {

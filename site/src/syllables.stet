@@ -58,7 +58,6 @@ pub fn of_line(line: Line, line_index: Int, divisions: Divisions) -> List<Syllab
   var syllables = List<Syllable>(), steps = List<Step>()
   for index, word in line.words {
     invariant spell(syllables, line.words[..index])
-    invariant every syllable in syllables { syllable.spot.line == line_index }
 
     key = word.key()
     found = of_word(word, Spot { line: line_index, word: index }, divisions.get(key))

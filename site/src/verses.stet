@@ -104,7 +104,6 @@ fn cut_number(row: Str) -> (Str, Str) {
   spec number = row.bytes[..row.size - rest.size]
   prove row.bytes == number + rest.bytes
   proof letters.of_number(number)
-  proof letters.of_joined(number, rest)
   if digits.is_empty() or rest.starts_with(",") { ("", row) } else { (digits, rest) }
 }
 
@@ -189,8 +188,6 @@ fn is_letter(grapheme: Str) -> Bool {
   claim result or letters_of(grapheme).is_empty()
 
   for c in grapheme.chars {
-    invariant letters_of(grapheme) == letters_of(_rest)
-
     if unicode.is_letter(c) or c.is_digit() { return true }
   }
 
