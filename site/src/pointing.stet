@@ -167,6 +167,11 @@ fn sing(phrase: Phrase, span: Span, is_shared: Bool) -> Sung {
 }
 
 fn shortfall(spoken: Spoken, spans: [Span], shape: Shape) -> Shortfall? {
+  proved require spans == fitting.fit(spoken.stresses, shape)
+  claim if result is some(:syllables(_, found, _)) {
+    0 <= found < min(shape.lead_ins, spans.size) and spans[found].first == shape.lead_ins + 1
+  }
+
   if not shape.is_too_long_for(spoken.stresses) { return none }
   stresses = spoken.stresses.count(is_stressed => is_stressed)
   if stresses < shape.accents { return :stresses(shape.accents, stresses) }
