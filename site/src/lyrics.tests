@@ -47,6 +47,18 @@ test "a correction comes back with a word that was mistyped, or cut and pasted" 
   expect followed("in him\nfor ever", 1, ["for ever\nin him"]) == ["1:1:him"]
 }
 
+test "a correction comes back when its word is parted from what was typed against it" {
+  typed_before = ["my gshepherd", "my goodshepherd", "my good shepherd"]
+  expect followed("my shepherd", 2, typed_before) == ["", "", "0:2:herd"]
+  expect followed("O my God", 2, ["O myGod", "O mGod", "O God"]) == ["", "", "0:1:God"]
+  expect followed("in him\nI trust", 1, ["in himI trust", "in him I trust"]) == ["", "0:1:him"]
+}
+
+test "a correction doesn't pass to a word that begins with the same letter" {
+  edits = ["but  I will", "but i I will", "but indeed I will"]
+  expect followed("but I will", 1, edits) == ["0:1:I", "0:2:I", "0:2:I"]
+}
+
 test "a correction comes back when its line is typed out again" {
   edits = ["", "shall not", "shall not w", "shall not want"]
   expect followed("shall not want", 1, edits) == ["", "", "", "0:1:not"]
