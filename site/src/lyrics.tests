@@ -131,3 +131,98 @@ test "typing a line, a letter at a time, leaves other lines' corrections" (
     expect lyrics.corrected() == if at <= 1 { "2:0:the" } else { "1:0:the" }
   }
 }
+
+// A word of a text, and the space or line break after it.
+data Typed { word: Text, gap: Text, is_corrected: Bool }
+
+// Some are alike, or begin or end with another.
+table Sample | word: Str {
+  i          | "I"
+  into       | "in"
+  he         | "he"
+  the        | "the"
+  lord       | "Lord"
+}
+
+type Gap = space | line_break
+type Side = before | after
+
+// Each is done with the cursor on one side of the word at `at`.
+type Editing =
+  | add_word(at: u8, Side, Sample, Gap)
+  | delete_word(at: u8, Side, is_backward: Bool)
+  | retype_gap(at: u8, Gap)
+
+fn Gap.text(self) -> Text {
+  if self is :space { " " } else { "\n" }
+}
+
+fn written(words: [Typed]) -> Text { words.map(it => "{it.word}{it.gap}").join("") }
+
+fn Lyrics.type_keys(edit self, at: Int, keys: Str) {
+  for i in 0..keys.size {
+    @retype("{@text[..at + i]}{keys[i..i + 1]}{@text[at + i..]}")
+  }
+}
+
+fn Lyrics.delete_keys(edit self, from: Int, count: Int, is_backward: Bool) {
+  for i in reverse 0..count {
+    at = if is_backward { from + i } else { from }
+    @retype("{@text[..at]}{@text[at + 1..]}")
+  }
+}
+
+// Makes the edit at a stroke in `words`, and a key at a time in `lyrics`.
+fn make_edit(edit words: List<Typed>, edit lyrics: Lyrics, editing: Editing) {
+  (:add_word(pick, _, _, _) | :delete_word(pick, _, _) | :retype_gap(pick, _)) = editing
+  at = Int(pick) % words.size
+  start = written(words[..at]).size
+  end = start + words[at].word.size
+  match editing {
+    :add_word(_, :before, sample, gap) => {
+      lyrics.type_keys(start, "{sample.word}{gap.text()}")
+      words.insert(at, Typed { word: sample.word, gap: gap.text(), is_corrected: false })
+    }
+    :add_word(_, :after, sample, gap) => {
+      lyrics.type_keys(end, "{gap.text()}{sample.word}")
+      kept_gap = replace(edit words[at].gap, gap.text())
+      words.insert(at + 1, Typed { word: sample.word, gap: kept_gap, is_corrected: false })
+    }
+    :delete_word(_, side, is_backward) => {
+      if words[at].is_corrected or words.size == 1 { return }
+      takes_gap_before = side is :before and at > 0
+      lyrics.delete_keys(start - Int(takes_gap_before), end - start + 1, is_backward)
+      deleted = words.remove(at)
+      if takes_gap_before { words[at - 1].gap = deleted.gap }
+    }
+    :retype_gap(_, gap) => {
+      lyrics.delete_keys(end, 1, true)
+      lyrics.type_keys(end, gap.text())
+      words[at].gap = gap.text()
+    }
+  }
+}
+
+test "whatever is typed or deleted around them, the corrected words are those that were clicked" (
+  last: Sample,
+  others: List<(Sample, Gap, Bool)>,
+  edits: List<Editing>,
+) {
+  var words = others.map(((sample, gap, is_corrected)) => Typed {
+    word: sample.word,
+    gap: gap.text(),
+    is_corrected,
+  })
+
+  words.push(Typed { word: last.word, gap: "\n", is_corrected: true })
+  var lyrics = Lyrics(written(words))
+  for at, syllable in lyrics.syllables() {
+    if words[at].is_corrected { lyrics.flip_stress(syllable) }
+  }
+
+  for editing in edits {
+    make_edit(edit words, edit lyrics, editing)
+    expect lyrics.text == written(words)
+    expect lyrics.syllables().map(it => lyrics.is_corrected(it)) == words.map(it => it.is_corrected)
+  }
+}
