@@ -1,15 +1,15 @@
 // A psalm's words, with the corrections that have been made to them. Nothing here knows of a tune,
 // and only this file can change a correction.
 import json { Json }
-import ./matching { Context }
+import ./matching { Context, Holder }
 import ./syllables { Divisions, Spot, Syllable }
 import ./verses { Line, Word }
 
 // A correction belongs to a letter, so it outlasts a change in how its word is divided.
 data Correction is Json { spot: Spot, letter: Int, is_stressed: Bool }
 
-// A correction whose word has been deleted, which waits in case the word comes back.
-data Waiting is Json { context: Context, letter: Int, is_stressed: Bool }
+// A correction whose word has been deleted or run into another, which waits in case it comes back.
+data Waiting is Json { context: Context, letter: Int, is_stressed: Bool, holder: Holder? = none }
 
 const max_waiting = 500
 
@@ -88,7 +88,7 @@ pub fn Lyrics.divide(edit self, key: Str, starts: List<Int>?) {
 pub fn Lyrics.retype(edit self, text: Str) {
   claim @text == text and identical(@divisions, old @divisions)
 
-  words = matching.between(keys_of(@text), keys_of(text))
+  words = matching.between(keys_of(@text), keys_of(text), keys_of(common_start(@text, text)))
   gone = Set.of(words.removed.values())
   @waiting.retain(it => not gone.has(it.context))
   for correction in replace(edit @corrections, []) {
@@ -99,21 +99,30 @@ pub fn Lyrics.retype(edit self, text: Str) {
         context,
         letter: correction.letter,
         is_stressed: correction.is_stressed,
+        holder: Holder { spot: correction.spot },
       })
     }
   }
 
   // A word that has been corrected since keeps its newer correction.
   corrected = Set.of(@corrections.map(it => it.spot))
-  for it in @waiting {
-    spot = words.arrived.get(it.context) else continue
-    if corrected.has(spot) { continue }
-    @corrections.push(Correction { spot, letter: it.letter, is_stressed: it.is_stressed })
+  for it in replace(edit @waiting, []) {
+    match words.trace(it.context, it.holder) {
+      :back(spot) => if not corrected.has(spot) {
+        @corrections.push(Correction { spot, letter: it.letter, is_stressed: it.is_stressed })
+      }
+      :away(holder) => @waiting.push(Waiting { ..it, holder })
+    }
   }
 
-  @waiting.retain(it => not words.arrived.has(it.context))
   @waiting.remove_range(0, max(@waiting.size - max_waiting, 0))
   @text = text
 }
 
 fn keys_of(text: Str) -> List<List<Text>> { verses.lines(text).map(line => line.keys()) }
+
+fn common_start(a: Str, b: Str) -> Str {
+  var size = 0
+  while size < min(a.size, b.size) and a[size] == b[size] { size += 1 }
+  a.first_bytes(size)
+}

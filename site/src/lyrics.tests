@@ -54,6 +54,11 @@ test "a correction comes back when its word is parted from what was typed agains
   expect followed("in him\nI trust", 1, ["in himI trust", "in him I trust"]) == ["", "0:1:him"]
 }
 
+test "a correction waits for its own letters, though a twin turns up between the same neighbors" {
+  edits = ["he he the the", "he he thehe the", "he he the he the"]
+  expect followed("he he he the", 2, edits) == ["", "", "0:3:he"]
+}
+
 test "a correction doesn't pass to a word that begins with the same letter" {
   edits = ["but  I will", "but i I will", "but indeed I will"]
   expect followed("but I will", 1, edits) == ["0:1:I", "0:2:I", "0:2:I"]

@@ -8,19 +8,24 @@ import ./syllables { Spot }
 pub data Context is Json { before: Text, word: Text, after: Text, repeat: Int = 0 }
 
 // A word has `arrived` if it's new, or has a new neighbor, as when a line is typed out again.
-pub data Matching {
-  kept: Map<Spot, Spot> = Map(),
-  removed: Map<Spot, Context> = Map(),
-  arrived: Map<Context, Spot> = Map(),
+// `front` and `back` say what took the place of the word at each end of the edit.
+pub type Matching {
+  pub readonly kept: Map<Spot, Spot> = Map(),
+  pub readonly removed: Map<Spot, Context> = Map(),
+  pub readonly arrived: Map<Context, Spot> = Map(),
+  front: Replaced? = none,
+  back: Replaced? = none,
 }
 
 data Placed { spot: Spot, context: Context }
+data Replaced { spot: Spot, by: Placed }
 
-// Takes each text as lines of words. Whole lines are matched first, so that typing in one line
-// can't disturb another that has some of the same words.
-pub fn between(earlier: [List<Text>], later: [List<Text>]) -> Matching {
+// Takes each text as lines of words, and likewise the part before the first character that differs.
+// Whole lines are matched first, so that typing in one line can't disturb another that has some of
+// the same words.
+pub fn between(earlier: [List<Text>], later: [List<Text>], before_edit: [List<Text>]) -> Matching {
   var matching = Matching {}, gone = List<Placed>(), come = List<Placed>()
-  for change in changes(earlier, later) {
+  for change in changes(earlier, later, before_edit.size) {
     match change {
       :same(from, to) => for word in 0..earlier[from].size {
         matching.kept[Spot { line: from, word }] = Spot { line: to, word }
@@ -30,20 +35,46 @@ pub fn between(earlier: [List<Text>], later: [List<Text>]) -> Matching {
     }
   }
 
-  matching.match_words(gone, come)
+  words_before = gone.count(it => it.spot.word < (before_edit.get(it.spot.line)?.size else 0))
+  matching.match_words(gone, come, words_before)
   matching
 }
 
+// The word that holds another's letters, as "goodshepherd" does until the space is typed.
+// `is_front` tells which is which if it's parted into two words that are alike.
+pub data Holder is Json { spot: Spot, is_front: Bool = false }
+
+pub type Trace = back(Spot) | away(Holder?)
+
+// Follows a missing word's letters for as long as they stay together, and otherwise looks for it
+// between its old neighbors.
+pub fn Matching.trace(self, missing: Context, holder: Holder?) -> Trace {
+  if holder is some(held) and @follow(missing.word, held) is some(trace) { return trace }
+  if @arrived.get(missing) is some(spot) { :back(spot) } else { :away(none) }
+}
+
+fn Matching.follow(self, word: Str, holder: Holder) -> Trace? {
+  if @kept.get(holder.spot) is some(spot) { return :away(Holder { ..holder, spot }) }
+  ends = if holder.is_front { [@front, @back] } else { [@back, @front] }
+  heirs = ends.filter_map(end => end).filter(it => it.spot == holder.spot).map(it => it.by)
+  if heirs.first_where(it => it.context.word == word) is some(heir) { return :back(heir.spot) }
+  heir = try heirs.first_where(it => it.context.word.contains(word))
+  :away(Holder { spot: heir.spot, is_front: holder.is_front or @back?.spot != holder.spot })
+}
+
 // An edit is made in one place, so whatever is the same at either end hasn't moved. Left to itself,
-// a diff may pair one line of a refrain with another.
-fn changes<T: Key>(earlier: [T], later: [T]) -> List<ItemChange> {
+// a diff may pair one line of a refrain with another. If an item could belong to either end, as
+// when it's typed beside its twin, only the first `before_edit` go with the head.
+fn changes<T: Key>(earlier: [T], later: [T], before_edit: Size) -> List<ItemChange> {
   shorter = min(earlier.size, later.size)
   var head = 0, tail = 0
   while head < shorter and earlier[head] == later[head] { head += 1 }
-  while head + tail < shorter and earlier[earlier.size - 1 - tail] == later[later.size - 1 - tail] {
+  while min(head, before_edit) + tail < shorter
+      and earlier[earlier.size - 1 - tail] == later[later.size - 1 - tail] {
     tail += 1
   }
 
+  head = min(head, shorter - tail)
   (earlier_end, later_end) = (earlier.size - tail, later.size - tail)
 
   var found = List.filled_by(head, at => ItemChange.same(at, at))
@@ -69,9 +100,10 @@ fn placed(words: [Text], line: Int) -> List<Placed> {
   })
 }
 
-fn Matching.match_words(edit self, gone: [Placed], come: [Placed]) {
+fn Matching.match_words(edit self, gone: [Placed], come: [Placed], before_edit: Size) {
   var removed = List<Placed>(), added = List<Placed>()
-  for change in changes(gone.map(it => it.context.word), come.map(it => it.context.word)) {
+  (earlier, later) = (gone.map(it => it.context.word), come.map(it => it.context.word))
+  for change in changes(earlier, later, before_edit) {
     match change {
       :same(from, to) if shares_neighbor(gone[from].context, come[to].context) =>
         @kept[gone[from].spot] = come[to].spot
@@ -84,12 +116,19 @@ fn Matching.match_words(edit self, gone: [Placed], come: [Placed]) {
     }
   }
 
+  @front = replaced(removed.first(), added.first())
+  @back = replaced(removed.last(), added.last())
   lost = @match_moved(removed, added)
   @removed = Map.of(numbered(lost), it => (it.spot, it.context))
 
   undisturbed = Set.of(gone.filter_map(it => @kept.get(it.spot).map(spot => Placed { ..it, spot })))
   @arrived =
     Map.of(numbered(come.filter(it => not undisturbed.has(it))), it => (it.context, it.spot))
+}
+
+fn replaced(removed: read Placed?, added: read Placed?) -> Replaced? {
+  (word, by) = (try removed, try added)
+  if shares_neighbor(word.context, by.context) { Replaced { spot: word.spot, by } } else { none }
 }
 
 // A diff misses a word that has moved past others, but it's still known by a word beside it.
