@@ -88,3 +88,12 @@ test "a drag that the browser interrupts lets go of its note" {
   tab.point_at(note, 10.0, 60.0)
   expect pitches(tab).starts_with("B ")
 }
+
+test "the keyboard gets from a note to Slur without picking another on the way" {
+  tab = open_editor()
+  tab.focus("Second half, note 4, accent")
+  tab.press("shift+tab")
+  expect tab.is_focused("Slur, second half")
+  tab.press("enter")
+  expect pitches(tab) == "C D C C B C A G G"
+}
