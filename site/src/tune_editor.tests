@@ -97,3 +97,26 @@ test "the keyboard gets from a note to Slur without picking another on the way" 
   tab.press("enter")
   expect pitches(tab) == "C D C C B C A G G"
 }
+
+// Slur stands for any button that acts on the picked note.
+test "keys alone can pick any note, and reach its buttons with it still picked" {
+  half = each("First", "Second")
+  tab = open_editor()
+  tab.click("Choose a tune")
+  tab.click("Tone I")
+  tab.click("Shape the tune")
+  section = "[aria-label='{half} half']"
+  (notes, before) = (tab.texts(css("{section} .note")), pitches(tab))
+  tab.focus("Raise the note, {half.lower_ascii()} half")
+  tab.press("tab")
+  for at in 1..notes.size {
+    tab.press("right")
+    tab.press("shift+tab")
+    expect tab.is_focused("Slur, {half.lower_ascii()} half")
+    expect tab.texts(css("{section} .current")) == [notes[at]]
+    tab.press("tab")
+  }
+
+  for _ in notes { tab.press("left") }
+  expect tab.is_focused("{half} half, note 1, recite") and pitches(tab) == before
+}
