@@ -1,4 +1,4 @@
-// One note head of the tune editor, which is moved by dragging or by the arrow keys.
+// One note head of the tune editor, which is moved by dragging or by the up and down keys.
 import ./desk
 import ./fitting { Role }
 import ./player
@@ -18,6 +18,10 @@ table caption(role: Role) -> Str {
 
 // Where a drag began. Pitches are counted from there, so that a click alone moves nothing.
 data Grip { y: F64, pitch: Int }
+
+pub fn note_id(head: Head) -> HtmlName {
+  "note-{head.half.name}-{head.note}-{Int(head.is_slur)}"
+}
 
 pub fn move_note(head: Head, to: Int) {
   before = shaping.pitch_of(desk.tune, head)
@@ -40,8 +44,8 @@ pub view NoteSlider(head: Head, is_current: Bool, on.pick) {
 
   fn press(event: KeyEvent) {
     to = match event.key {
-      "ArrowUp" | "ArrowRight" => @pitch + 1
-      "ArrowDown" | "ArrowLeft" => @pitch - 1
+      "ArrowUp" => @pitch + 1
+      "ArrowDown" => @pitch - 1
       "Home" => 0
       "End" => top_pitch
       else => return
@@ -52,10 +56,11 @@ pub view NoteSlider(head: Head, is_current: Bool, on.pick) {
   }
 
   <div
+    id={note_id(head)}
     class="note {@role.name}"
     class.current={is_current}
     role="slider"
-    tabindex="0"
+    tabindex={if is_current { 0 } else { -1 }}
     aria-label="{head.half.label}, note {head.note + 1}, {@what}"
     aria-orientation="vertical"
     aria-valuemin="0"

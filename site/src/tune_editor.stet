@@ -2,7 +2,7 @@
 import icons { Icon }
 import ./desk
 import ./fitting { max_accents, max_lead_ins }
-import ./note_slider { NoteSlider, move_note }
+import ./note_slider { NoteSlider, move_note, note_id }
 import ./shaping { Half, Head }
 import ./staff { Clef }
 import ./tune { top_pitch }
@@ -24,7 +24,7 @@ pub view TuneEditor() {
     </div>
     for half in Half.all { <HalfEditor half={half}/> }
     <p class="muted help">
-      "Drag a note up or down, or pick it and use the arrow keys. Each accent falls on a stressed syllable, and any weak syllables after it share the next note."
+      "Drag a note up or down, or use the arrow keys: left and right pick a note, and up and down move it. Each accent falls on a stressed syllable, and any weak syllables after it share the next note."
     </p>
   </div>
 }
@@ -41,12 +41,24 @@ view HalfEditor(half: Half) {
     Head { half, note: min(@picked.note, @phrase.shape().last_note()) }
   }
 
+  // The Tab key stops only at the picked note, so it stays picked on the way to its buttons.
+  fn pick_beside(step: Int) {
+    at = @heads.find(@current) else panic("the current head is one of them")
+    Window.focus(note_id(@heads.get(at + step) else return))
+  }
+
   <section aria-label={half.label} class="half {half.name}">
     <header>
       <h3>{half.label}</h3>
       <NoteButtons head={@current}/>
     </header>
-    <div class="score">
+    <div
+      class="score"
+      role="toolbar"
+      aria-label="Notes, {half.name} half"
+      on.keydown.left.prevent={pick_beside(-1)}
+      on.keydown.right.prevent={pick_beside(1)}
+    >
       <Clef has_b_flat={desk.tune.has_b_flat}/>
       for head in @heads key (head.note, head.is_slur) {
         <NoteSlider head={head} is_current={head == @current} on.pick={@picked = head}/>
