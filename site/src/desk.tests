@@ -1,4 +1,4 @@
-import test_tabs { BrowserTab, css, open_tab, role, wait }
+import test_tabs { BrowserTab, css, open_blank_tab, open_tab, role, wait }
 import ./helpers { click_syllable, corrected, open_with }
 
 with test_tabs
@@ -103,6 +103,24 @@ test "two tabs work on one psalm, and a tune from one keeps the other's correcti
   for tab in [first, second] {
     expect heading(tab) == "The Shepherd, Tone I" and corrected(tab) == ["is", "my"]
   }
+}
+
+// Has work done on the saved psalms elsewhere, which `tab` doesn't hear of.
+fn behind_its_back(tab: BrowserTab, work: fn(BrowserTab)) {
+  other = open_blank_tab(browser: "other")
+  other.store(:local, "psalter", tab.stored(:local, "psalter"))
+  other.visit("/")
+  work(other)
+  tab.store(:local, "psalter", other.stored(:local, "psalter"), is_heard: false)
+}
+
+test "undoing a tune keeps a correction from another tab that this one hasn't heard of" {
+  tab = open_tab("/")
+  tab.click("Choose a tune")
+  tab.click("Tone II")
+  behind_its_back(tab, other => click_syllable(other, 0, 3))
+  tab.click("Undo")
+  expect corrected(tab) == ["my"] and tab.is_disabled("Undo") and tab.is_disabled("Redo")
 }
 
 test "the page opens on damaged data, and works on when storage is full" {
