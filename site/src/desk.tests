@@ -123,6 +123,73 @@ test "undoing a tune keeps a correction from another tab that this one hasn't he
   expect corrected(tab) == ["my"] and tab.is_disabled("Undo") and tab.is_disabled("Redo")
 }
 
+// Every way to change the open psalm.
+type Control = title | words | stress | estimates | division | tune | tune_name | flat | undo | redo
+
+fn use(tab: BrowserTab, control: Control) {
+  if control is :tune { tab.click("Choose a tune") }
+  if control is :tune_name | :flat { tab.click("Shape the tune") }
+  match control {
+    :title => tab.type("Title", "Evensong")
+    :words => tab.type("Words of the psalm", "O praise him")
+    :stress => click_syllable(tab, 0, 1)
+    :estimates => tab.click("Go back to the estimates")
+    :division => {
+      tab.click("division")
+      click_syllable(tab, 0, 3)
+      tab.click("Break after wa")
+      tab.click("Done")
+    }
+    :tune => tab.click("Tone V")
+    :tune_name => tab.type("Name of the tune", "Advent")
+    :flat => tab.click("B flat")
+    :undo => tab.click("Undo")
+    :redo => tab.click("Redo")
+  }
+}
+
+// Leaves a correction to clear, and a step each to undo and redo.
+fn open_for_any_control() -> BrowserTab {
+  tab = open_with("I shall not want")
+  click_syllable(tab, 0, 0)
+  click_syllable(tab, 0, 1)
+  tab.click("Undo")
+  tab
+}
+
+test "no control erases newer work on the psalm, and the tab catches up with it" {
+  control = each(Control.all)
+  tab = open_for_any_control()
+  behind_its_back(tab, other => {
+    other.type("Title", "The Shepherd")
+    other.type("Words of the psalm", "I shall not want for ever")
+    click_syllable(other, 0, 2)
+    other.click("Shape the tune")
+    other.click("More accents, first half")
+  })
+
+  newer = tab.stored(:local, "psalter")
+  use(tab, control)
+  expect tab.stored(:local, "psalter") == newer and tab.is_disabled("Undo")
+  expect heading(tab) == "The Shepherd, Tone VIII, altered" and corrected(tab) == ["I", "not"]
+}
+
+test "newer work on another psalm stops no control, and is kept" {
+  control = each(Control.all)
+  tab = open_for_any_control()
+  shown = tab.texts(css(".sheet, .corrections, .syllable"))
+  behind_its_back(tab, other => {
+    pick(other, "Psalm 121")
+    click_syllable(other, 0, 0)
+  })
+
+  use(tab, control)
+  tab.reload()
+  expect tab.texts(css(".sheet, .corrections, .syllable")) != shown
+  pick(tab, "Psalm 121")
+  expect corrected(tab) == ["I"]
+}
+
 test "the page opens on damaged data, and works on when storage is full" {
   tab = open_tab("/")
   tab.store(:local, "psalter", `{"psalms":[],"next_id":0}`)
