@@ -3,7 +3,7 @@ import storage
 import extra/undo
 import ./lyrics { Lyrics }
 import ./pointing
-import ./psalter { Psalm, Retuning }
+import ./psalter { Psalm, Psalter, Retuning }
 import ./samples
 import ./shaping { Change, Head }
 import ./syllables { Syllable }
@@ -40,8 +40,7 @@ pub fn remove(id: Int) {
 pub fn retitle(title: Str) {
   if title == @psalm.title { return }
   remember(:title)
-  id = @open_id
-  @saved.change(it => it.retitle(id, title))
+  save_open((it, id) => it.retitle(id, title))
 }
 
 pub fn retype(text: Str) { change_lyrics(:words, it => it.retype(text)) }
@@ -64,8 +63,7 @@ pub fn shape(step: Change) {
 fn retune(burst: Burst?, changed: Tune, how: Retuning) {
   if changed == @tune { return }
   remember(burst)
-  id = @open_id
-  @saved.change(it => it.retune(id, changed, how))
+  save_open((it, id) => it.retune(id, changed, how))
 }
 
 pub fn discard_tune(spare: Tune) { @saved.change(it => it.discard_tune(spare)) }
@@ -75,13 +73,16 @@ fn change_lyrics(burst: Burst?, make_change: fn(edit Lyrics)) {
   make_change(edit changed)
   if changed == @lyrics { return }
   remember(burst)
-  id = @open_id
-  @saved.change(it => it.set_lyrics(id, changed))
+  save_open((it, id) => it.set_lyrics(id, changed))
 }
 
-fn restore(earlier: Psalm) {
-  id = @open_id
-  @saved.change(it => it.restore(id, earlier))
+fn restore(earlier: Psalm) { save_open((it, id) => it.restore(id, earlier)) }
+
+// A change is worked out from the psalm that's shown, so it would erase any newer work that this
+// tab hasn't heard of. In that case it's dropped, and the newer psalm is shown.
+fn save_open(make_change: pure fn(edit Psalter, Int)) {
+  (id, shown) = (@open_id, copy @psalm)
+  @saved.change(it => if it.psalms.get(id) == shown { make_change(edit it, id) })
 }
 
 // Changes of one of these kinds are undone together, if they come close enough together.

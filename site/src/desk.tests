@@ -126,12 +126,13 @@ test "undoing a tune keeps a correction from another tab that this one hasn't he
 // Every way to change the open psalm.
 type Control = title | words | stress | estimates | division | tune | tune_name | flat | undo | redo
 
+// Makes one change, so a field gets just one key.
 fn use(tab: BrowserTab, control: Control) {
   if control is :tune { tab.click("Choose a tune") }
   if control is :tune_name | :flat { tab.click("Shape the tune") }
   match control {
-    :title => tab.type("Title", "Evensong")
-    :words => tab.type("Words of the psalm", "O praise him")
+    :title => tab.type("Title", "E")
+    :words => tab.type("Words of the psalm", "O")
     :stress => click_syllable(tab, 0, 1)
     :estimates => tab.click("Go back to the estimates")
     :division => {
@@ -141,7 +142,7 @@ fn use(tab: BrowserTab, control: Control) {
       tab.click("Done")
     }
     :tune => tab.click("Tone V")
-    :tune_name => tab.type("Name of the tune", "Advent")
+    :tune_name => tab.type("Name of the tune", "A")
     :flat => tab.click("B flat")
     :undo => tab.click("Undo")
     :redo => tab.click("Redo")
