@@ -201,6 +201,25 @@ test "the page opens on damaged data, and works on when storage is full" {
   expect corrected(tab) == ["is", "my"] and tab.is_visible(role(:alert))
 }
 
+test "psalms that can't be read aren't passed off as the samples" {
+  tab = open_tab("/")
+  expect not tab.is_visible(role(:alert))
+  tab.store(:local, "psalter", "damaged")
+  tab.reload()
+  expect tab.is_visible(role(:alert)) and tab.has_text(role(:alert), "can’t be read")
+  click_syllable(tab, 0, 3)
+  expect tab.stored(:local, "psalter.unread") == "damaged"
+}
+
+test "a warning that saving has failed can't be dismissed while work goes unsaved" {
+  tab = open_tab("/")
+  tab.set_storage_full(true)
+  click_syllable(tab, 0, 3)
+  if tab.is_visible("Dismiss") { tab.click("Dismiss") }
+  click_syllable(tab, 0, 2)
+  expect tab.is_visible(role(:alert))
+}
+
 type Pick = Int where 0 <= it < 3
 type Step = flip(Pick) | choose(Pick) | toggle_flat | undo | redo | reload
 
