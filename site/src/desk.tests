@@ -220,6 +220,25 @@ test "a warning that saving has failed can't be dismissed while work goes unsave
   expect tab.is_visible(role(:alert))
 }
 
+test "whatever the change, a warning shows for just as long as it's unsaved" {
+  control = each(Control.all)
+  tab = open_for_any_control()
+  expect not tab.is_visible(role(:alert))
+  tab.set_storage_full(true)
+  use(tab, control)
+  if tab.is_visible("Dismiss") { tab.click("Dismiss") }
+  wait(1m)
+  expect tab.is_visible(role(:alert))
+
+  tab.set_storage_full(false)
+  tab.click("stress")
+  click_syllable(tab, 0, 0)
+  expect not tab.is_visible(role(:alert))
+  shown = tab.texts(css(".sheet, .corrected, .syllable"))
+  tab.reload()
+  expect tab.texts(css(".sheet, .corrected, .syllable")) == shown
+}
+
 type Pick = Int where 0 <= it < 3
 type Step = flip(Pick) | choose(Pick) | toggle_flat | undo | redo | reload
 
