@@ -74,6 +74,8 @@
   background: var(--table);
 }
 
+.storage-warning { position: sticky; bottom: 0; z-index: 2; margin: 0; border-radius: 0 }
+
 @media screen and (min-width: 56rem) {
   .app {
     display: grid;
@@ -81,7 +83,7 @@
     height: 100dvh;
   }
 
-  .top-bar { grid-column: 1 / -1 }
+  .top-bar, .storage-warning { grid-column: 1 / -1 }
   .side { border-right: 1px solid var(--border) }
   .panel { max-height: none }
   .lectern { overflow-y: auto; position: relative }
@@ -100,6 +102,6 @@
 @media print {
   :root { --paper: #fff; --ink: #000 }
   :root, body { background: none }
-  .top-bar, .side { display: none }
+  .top-bar, .side, .storage-warning { display: none }
   .lectern { padding: 0; background: none }
 }

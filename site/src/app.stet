@@ -63,6 +63,7 @@ view Page() {
     <TopBar on.new_psalm={start_psalm()}/>
     <Side/>
     <main class="lectern" key={desk.open_id}><SheetTools/><Sheet/><CorrectionCount/></main>
+    <StorageWarning/>
     <DivisionDialog/>
     <dialog.ConfirmDialog/>
     <tooltips.Tooltips/>
@@ -80,6 +81,19 @@ fn start_psalm() {
   desk.add(Psalm.blank())
   @panel = :words
   Window.focus("title")
+}
+
+// This can't be dismissed, since work is at risk for as long as it shows.
+view StorageWarning() {
+  if desk.is_unsaved {
+    <p class="alert danger storage-warning" role="alert">
+      "Your changes aren’t being saved, and will be lost when this page is closed or reloaded. Copy or print what you need."
+    </p>
+  } else if desk.is_unreadable {
+    <p class="alert warning storage-warning" role="alert">
+      "The psalms saved in this browser can’t be read, so these are the samples. A change here will take their place."
+    </p>
+  }
 }
 
 view Side() {

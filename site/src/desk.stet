@@ -10,8 +10,16 @@ import ./syllables { Syllable }
 import ./tune { Tune }
 
 // Another tab's work would be lost to an Undo here.
-live saved = storage.slot("psalter", samples.first_psalter(), on.outside_change: forget_history())
+live saved = storage.slot(
+  "psalter",
+  samples.first_psalter(),
+  shows_notice: false,
+  on.outside_change: forget_history(),
+)
+
 pub live book = @saved.value
+pub live is_unsaved = @saved.has_failed
+pub live is_unreadable = @saved.is_unreadable
 
 // Each tab has its own psalm open, and a new tab starts with the one that was opened last.
 live last_opened = storage.slot("last-opened", 0)

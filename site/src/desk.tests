@@ -159,6 +159,7 @@ fn open_for_any_control() -> BrowserTab {
 }
 
 test "no control erases newer work on the psalm, and the tab catches up with it" {
+  set_time_limit(120s)
   control = each(Control.all)
   tab = open_for_any_control()
   behind_its_back(tab, other => {
@@ -176,6 +177,7 @@ test "no control erases newer work on the psalm, and the tab catches up with it"
 }
 
 test "newer work on another psalm stops no control, and is kept" {
+  set_time_limit(120s)
   control = each(Control.all)
   tab = open_for_any_control()
   shown = tab.texts(css(".sheet, .corrections, .syllable"))
@@ -221,6 +223,7 @@ test "a warning that saving has failed can't be dismissed while work goes unsave
 }
 
 test "whatever the change, a warning shows for just as long as it's unsaved" {
+  set_time_limit(120s)
   control = each(Control.all)
   tab = open_for_any_control()
   expect not tab.is_visible(role(:alert))

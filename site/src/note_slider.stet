@@ -19,9 +19,7 @@ table caption(role: Role) -> Str {
 // Where a drag began. Pitches are counted from there, so that a click alone moves nothing.
 data Grip { y: F64, pitch: Int }
 
-pub fn note_id(head: Head) -> HtmlName {
-  "note-{head.half.name}-{head.note}-{Int(head.is_slur)}"
-}
+pub fn note_id(head: Head) -> HtmlName { "note-{head.half.name}-{head.note}-{Int(head.is_slur)}" }
 
 pub fn move_note(head: Head, to: Int) {
   before = shaping.pitch_of(desk.tune, head)

@@ -38,7 +38,9 @@ test "the key explains a flex only if there is one" {
 
 test "a printout has the sheet with its flags, and nothing else" {
   tab = open_with("O praise him")
-  others = [css(".top-bar"), css(".side"), css(".sheet-tools")]
+  tab.set_storage_full(true)
+  tab.type("Title", "Unsaved")
+  others = [css(".top-bar"), css(".side"), css(".sheet-tools"), css(".storage-warning")]
   expect others.all(part => tab.is_visible(part))
   tab.set_printing(true)
   expect not others.any(part => tab.is_visible(part))
