@@ -44,6 +44,10 @@ test "typed accents and hyphens are obeyed" {
   expect scanned("crowne\u{300}d Israël") == "CROWN-e\u{300}d IS-ra-ël"
 }
 
+test "a grave accent sounds an e that the lexicon has as silent" {
+  expect scanned("undefilèd, evèning") == "UN-de-FI-lèd E-vè-ning"
+}
+
 test "a word that's divided by hand keeps its stress on the same vowel" {
   divisions: Divisions = Map.of(
     [("blessed", [0]), ("power", [0]), ("desire", [0, 2, 4])].list(),
