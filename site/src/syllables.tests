@@ -99,3 +99,20 @@ test "every short spelling is divided, with any ending" {
     }
   }
 }
+
+test "a grave accent on any e, of any word of the lexicon, keeps it from the vowel before it" {
+  set_time_limit(120s)
+  for stem in lexicon_text.utf8_lossy().lower_ascii().replace("-", "").words() {
+    for ending in ["", "s", "d", "ed", "eth", "ly", "’s"] {
+      word = "{stem}{ending}"
+      for at in 0..stem.size + Int(ending.starts_with("e")) {
+        if word[at] != 'e' { continue }
+        found = of_line(verses.lines("{word[..at]}è{word[at + 1..]}")[0], 0, Map())
+        syllable = found.first_where(it => it.from <= at < it.to) else panic("it's in a syllable")
+
+        // A y or a u may be a consonant, as in "yet" and "quest".
+        expect not word[syllable.from..at].bytes.any(letter => "aeio".has(letter))
+      }
+    }
+  }
+}
