@@ -46,6 +46,7 @@ test "typed accents and hyphens are obeyed" {
 
 test "a grave accent sounds an e that the lexicon has as silent" {
   expect scanned("undefilèd, evèning") == "UN-de-FI-lèd E-vè-ning"
+  expect scanned("islèd") == "ISL-èd"
 }
 
 test "a word that's divided by hand keeps its stress on the same vowel" {

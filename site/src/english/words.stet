@@ -34,7 +34,23 @@ const weak_rhymes = ["er", "e", "y", "en", "on", "el", "il", "al", "ow", "ant", 
 // Takes a word that's written as spelling.stet asks.
 pub fn beats(word: [u8]) -> List<Beat> {
   if word.size > longest_word { return by_spelling(word) }
-  lexicon.find(word.lower_ascii()) else with_ending(word) else by_spelling(word)
+  as_listed(word) else with_ending(word) else by_spelling(word)
+}
+
+// The lexicon has no accents, so a syllable that has an accented e may have to be parted again.
+fn as_listed(word: [u8]) -> List<Beat>? {
+  listed = try lexicon.find(word.lower_ascii())
+  var found = List<Beat>()
+  for i, beat in listed {
+    found.push(beat)
+    letters = word[beat.start..listed.get(i + 1)?.start else word.size]
+    if not letters.has('E') { continue }
+    for start in syllable_starts(letters)[1..] {
+      found.push(Beat { start: beat.start + start, is_stressed: false })
+    }
+  }
+
+  found
 }
 
 fn with_ending(word: [u8]) -> List<Beat>? {
@@ -77,9 +93,11 @@ fn past(word: [u8]) -> List<Beat>? {
 
 // Adds a weak syllable that begins with a vowel, as in "mak-eth" and "sit-teth".
 fn with_syllable(stem: [u8]) -> List<Beat> {
-  // In "trem-bling" the ending takes over the stem's last syllable.
-  if ends_in_sounded_liquid(concat([stem, "e"])) { return stem_beats(stem) }
-  stem_beats(stem) + [Beat { start: stem.size - Int(is_doubled(stem)), is_stressed: false }]
+  found = stem_beats(stem)
+
+  // In "trem-bling" the ending takes over the stem's last syllable, but "isle" has none to spare.
+  if found.size > 1 and ends_in_sounded_liquid(concat([stem, "e"])) { return found }
+  found + [Beat { start: stem.size - Int(is_doubled(stem)), is_stressed: false }]
 }
 
 // An ending may have taken a stem's e, doubled its last letter or turned its y into an i.
