@@ -36,6 +36,11 @@ test "words are spaced as they were typed" {
   expect tab.texts(css(".spaced .letters")) == ["thy", "kind", "ness"]
 }
 
+test "a soft hyphen in pasted words doesn't move the accent" {
+  tab = open_with("The Lord is my shep\u{ad}herd")
+  expect accented(tab) == ["shep"] and tab.count(css(".word")) == 5
+}
+
 test "arrows follow the tune up and down" {
   tab = open_with("The Lord is my shepherd\nI shall not want")
   expect tab.texts(css(".syllable:has([data-move=up])")) == ["shep", "not"]
