@@ -41,6 +41,19 @@ test "a soft hyphen in pasted words doesn't move the accent" {
   expect accented(tab) == ["shep"] and tab.count(css(".word")) == 5
 }
 
+test "hints about breaking lines change no mark, wherever they are in the words" {
+  hint = each("\u{ad}", "\u{2060}")
+  words = "1 my shepherd, *\n\n12 his name’s sake"
+  marks = css(".verse-number, .sign, .word, .syllable, .accent, .lead_in, .turn")
+  tab = open_with(words)
+  plain = tab.texts(marks)
+  var hinted = ""
+  for c in words.chars { hinted.add("{c}{hint}") }
+  tab.type("Words of the psalm", "")
+  tab.paste("Words of the psalm", hinted)
+  expect tab.texts(marks) == plain
+}
+
 test "arrows follow the tune up and down" {
   tab = open_with("The Lord is my shepherd\nI shall not want")
   expect tab.texts(css(".syllable:has([data-move=up])")) == ["shep", "not"]
