@@ -8,6 +8,7 @@ import ./samples
 import ./shaping { Change, Head }
 import ./syllables { Syllable }
 import ./tune { Tune }
+import ./verses
 
 // Another tab's work would be lost to an Undo here.
 live saved = storage.slot(
@@ -51,7 +52,9 @@ pub fn retitle(title: Str) {
   save_open((it, id) => it.retitle(id, title))
 }
 
-pub fn retype(text: Str) { change_lyrics(:words, it => it.retype(text)) }
+pub fn retype(text: Str) {
+  change_lyrics(:words, it => it.retype(verses.without_hints(text)))
+}
 
 pub fn flip_stress(syllable: Syllable) { change_lyrics(none, it => it.flip_stress(syllable)) }
 

@@ -25,6 +25,20 @@ pub spec fn letters_in(words: [Word]) -> [Int] {
   words.flat_map(word => word.letters.flat_map(letter => letters_of(letter)))
 }
 
+// Pasted text may have soft hyphens and word joiners, which can't be seen and would part a word.
+pub fn without_hints(text: Str) -> Text {
+  claim letters_of(result) == letters_of(text)
+
+  var plain = ""
+  for c in text.chars {
+    invariant letters_of(plain) + letters_of(_rest) == letters_of(text)
+
+    if c is not '\u{ad}' | '\u{2060}' { push(edit plain, c) }
+  }
+
+  plain
+}
+
 pub fn lines(text: Str) -> List<Line> {
   // Every letter that was typed is in a word, once and in order, and there are no others.
   claim result.flat_map(line => letters_in(line.words)) == letters_of(text)
