@@ -28,7 +28,9 @@ claim never uses Psalter.set_lyrics except [
 claim never uses Psalter.restore except [press, top_bar.HistoryButtons]
 claim never uses Psalter.remove except [top_bar.delete_psalm]
 
-// Nothing else is saved, so there's no way around those methods.
+// Nothing else is saved, and no control can start the psalter afresh.
+claim never uses Psalter.new except [desk.saved]
+
 claim never uses Storage.set except [
   desk.add,
   desk.remove,

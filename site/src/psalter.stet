@@ -114,6 +114,13 @@ pub type Retuning = another | reshaped
 pub fn Psalter.retune(edit self, id: Int, tune: Tune, how: Retuning) {
   claim has_only_changed(old @psalms, @psalms, id, psalm => Psalm { ..psalm, tune })
 
+  // Trying another tune never loses one of the director's own.
+  claim if how is :another and (old @psalms).get(id) is some(before) {
+    tones.built_in.has(before.tune) or @spare_tunes.has(before.tune)
+  }
+
+  claim every spare in old @spare_tunes { @spare_tunes.has(spare) }
+
   if not @psalms.has(id) { return }
   if how is :another { @put_by(copy @psalms[id].tune) }
   @psalms[id].tune = tune
