@@ -28,7 +28,9 @@ pub view WordsPanel() {
         </li>
         <li>"A stanza with an odd line ends in a verse of three, whose first line dips at a †."</li>
         <li>"To choose for yourself, end a first half with * and a dipping line with † or +."</li>
-        <li>"A number at the start of a line isn’t sung."</li>
+        <li>
+          "A number at the start of a line isn’t sung. Spell out every number that should be."
+        </li>
         <li>"Write crownèd to sound an e, heav’n to drop one, and presént to place a stress."</li>
       </ul>
     </details>
