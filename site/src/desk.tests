@@ -193,6 +193,26 @@ test "newer work on another psalm stops no control, and is kept" {
   expect corrected(tab) == ["I"]
 }
 
+// The page saved this before it read verse numbers, punctuation after a sign or a sounded 's.
+const saved_earlier = `{"psalms":[[1,{"title":"Psalm 119:9-16","lyrics":{"text":"1 Sing of the prince's*; and the judge’s\nEnoch's 1000 sons & Jesse's\n2 the church's one hope *;\n;\nand Moses's law","divisions":{"judge's":[0,3],"enoch's":[0]},"corrections":[{"spot":{"line":0,"word":3},"letter":2,"is_stressed":false},{"spot":{"line":1,"word":1},"letter":2,"is_stressed":true},{"spot":{"line":2,"word":3},"letter":4,"is_stressed":true},{"spot":{"line":3,"word":2},"letter":0,"is_stressed":true},{"spot":{"line":4,"word":1},"letter":3,"is_stressed":true},{"spot":{"line":1,"word":2},"letter":4,"is_stressed":true}],"waiting":[]},"tune":{"name":"Tone V","first_half":{"reciting":7,"lead_ins":[],"accents":[{"note":{"pitch":8},"following":{"pitch":7}}]},"second_half":{"reciting":7,"lead_ins":[],"accents":[{"note":{"pitch":8},"following":{"pitch":6}},{"note":{"pitch":7},"following":{"pitch":5}}]},"has_b_flat":false}}]],"next_id":3,"spare_tunes":[]}`
+
+test "a psalm that an earlier version saved has all its words, divisions and corrections" {
+  tab = open_blank_tab()
+  tab.store(:local, "psalter", saved_earlier)
+  tab.visit("/")
+  expect heading(tab) == "Psalm 119:9-16, Tone V" and not tab.is_visible(role(:alert))
+  expect tab.texts(css(".letters")).join("")
+    == "Singoftheprince'sandthejudge’sEnoch's1000sonsJesse'sthechurch'sonehopeandMoses'slaw"
+  expect tab.texts(css("[id^='syllable-1-'] .letters")) == ["and", "the", "jud", "ge’s"]
+  expect tab.texts(css("#syllable-2-0 .letters")) == ["Enoch's"]
+
+  // A correction stays with its vowel, whether or not the estimate parts an 's from it.
+  expect corrected(tab).map(it => it.replace("'s", ""))
+    == ["prince", "the", "ge’s", "se", "one", "ses"]
+  expect tab.texts(css(".corrected[aria-pressed=false] .letters")).map(it => it.replace("'s", ""))
+    == ["prince"]
+}
+
 test "the page opens on damaged data, and works on when storage is full" {
   tab = open_tab("/")
   tab.store(:local, "psalter", `{"psalms":[],"next_id":0}`)
