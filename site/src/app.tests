@@ -31,6 +31,25 @@ test "the sheet shows every word once, on both sides of the bar and in either la
   }
 }
 
+test "two numbered verses of three lines each have the whole tune, and no gap between them" {
+  words = """
+    1 The Lord is my light,
+    my help and my salvation;
+    whom shall I fear?
+    2 The Lord is my strength,
+    the stronghold of my life;
+    before whom shall I shrink?
+    """
+  tab = open_with(words)
+  expect tab.texts(css(".line .sign")) == ["†", "*", "†", "*"]
+  expect tab.texts(css(".second_half .accent .letters")) == ["fear", "shrink"]
+  expect tab.count(css(".opens-stanza")) == 1
+
+  tab.type("Words of the psalm", words.replace("1 ", "").replace("2 ", ""))
+  expect tab.texts(css(".line .sign")) == ["*", "*", "*"]
+  expect tab.texts(css(".second_half .accent .letters")) == ["va", "strength", "shrink"]
+}
+
 test "words are spaced as they were typed" {
   tab = open_with("thy loving-kindness is—good")
   expect tab.texts(css(".spaced .letters")) == ["thy", "kind", "ness"]

@@ -25,6 +25,25 @@ test "a typed sign decides, even in the middle of a row" {
   expect signs("a\nb\nc *\nd") == "a*/b/c*/d"
 }
 
+test "a number starts a verse, whose lines are paired by themselves" {
+  expect signs("9 a\nb\nc\n10 d\ne") == "a†/b*/c/d*/e"
+  expect signs("a\nb\nc\n2 d\ne\nf") == "a†/b*/c/d†/e*/f"
+  expect signs("1\na\nb\nc\n2\nd\ne") == "a†/b*/c/d*/e"
+}
+
+test "a verse of one line runs on, or joins the one before if it's the stanza's last" {
+  expect signs("1 a\nb\n2 c\n3 d\ne") == "a*/b/c†/d*/e"
+  expect signs("1 a\nb\nc\n2 d") == "a*/b/c*/d"
+  expect signs("1 a\n2 b\n3 c\n4 d") == "a*/b/c*/d"
+  expect signs("1 a\n2 b\n3 c\n4 d\n5 e") == "a*/b/c†/d*/e"
+}
+
+test "a number doesn't start a verse just after a typed sign" {
+  expect signs("1 Praise the Lord,\npraise him in the heights *\n2 praise him, all his angels.")
+    == "praise the lord†/praise him in the heights*/praise him all his angels"
+  expect signs("1 a\nb *\n2 c\nd\ne") == "a†/b*/c/d*/e"
+}
+
 test "a verse's number is kept apart from its words" {
   found = lines("1 The Lord\n2. is\n3my\n4\nshepherd 5\n10,000 times")
   expect found.map(line => line.number) == ["1", "2", "3", "4", ""]
