@@ -208,9 +208,36 @@ fn is_letter(grapheme: Str) -> Bool {
   false
 }
 
+// A number starts a verse, unless that would leave a verse of one line on either side of it, or the
+// line before has a typed sign.
+spec fn starts_verse(stanza: [Draft], at: Int) -> Bool {
+  if at <= 0 { return true }
+  at < stanza.size - 1
+    and not stanza[at].number.is_empty()
+    and stanza[at - 1].asked is none
+    and not starts_verse(stanza, at - 1)
+}
+
 fn settle(stanza: [Draft]) -> List<Line> {
   claim result.flat_map(line => letters_in(line.words))
     == stanza.flat_map(draft => letters_in(draft.words))
+
+  // A typed sign decides its own line. Otherwise every verse ends on the tune's second half.
+  claim result.size == stanza.size
+  claim every at, draft in stanza {
+    if draft.asked is some(part) {
+      result[at].part == part
+    } else if at == stanza.size - 1 or starts_verse(stanza, at + 1) {
+      result[at].part is :second_half
+    }
+  }
+
+  // Where she has typed no sign, the choir never sings one half of the tune without the other.
+  claim if stanza.size > 1 and stanza.all(draft => draft.asked is none) {
+    result[0].part is not :second_half and every at in 1..result.size {
+      (result[at - 1].part is :first_half) == (result[at].part is :second_half)
+    }
+  }
 
   var settled = List<Line>()
   for at, draft in stanza {

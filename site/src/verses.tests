@@ -44,6 +44,50 @@ test "a number doesn't start a verse just after a typed sign" {
   expect signs("1 a\nb *\n2 c\nd\ne") == "a†/b*/c/d*/e"
 }
 
+data Row { has_number: Bool, sign: Text }
+
+// A plain model of where verses begin.
+fn in_verses(stanza: [Row]) -> List<List<Row>> {
+  var verses = List<List<Row>>(), verse = List<Row>()
+  for row in stanza {
+    if row.has_number and verse.size > 1 and verse[verse.size - 1].sign.is_empty() {
+      verses.push(replace(edit verse, []))
+    }
+
+    verse.push(row)
+  }
+
+  if verse.size == 1 and edit verses.last() is some(before) {
+    before.append(verse)
+  } else {
+    verses.push(verse)
+  }
+
+  verses
+}
+
+fn expect_paired_by_verse(stanza: [Row]) {
+  text = stanza.map(row => "{if row.has_number { "7 " } else { "" }}a{row.sign}").join("\n")
+  apart = in_verses(stanza).map(verse => signs(verse.map(row => "a{row.sign}").join("\n")))
+  expect signs(text) == apart.join("/")
+  expect lines(text).count(line => line.opens_stanza) == 1
+}
+
+test "each verse of any short stanza is sung as it would be alone, with no number" {
+  set_time_limit(120s)
+  (endings, longest) = each((["", "*", "†"].list(), 5), ([""].list(), 10))
+  kinds = 2 * endings.size
+  for size in 1..=longest {
+    for code in 0..kinds.pow(size) {
+      picks = List.filled_by(size, at => code / kinds.pow(at) % kinds)
+      expect_paired_by_verse(picks.map(it => Row {
+        has_number: it % 2 == 1,
+        sign: endings[it / 2],
+      }))
+    }
+  }
+}
+
 test "a verse's number is kept apart from its words" {
   found = lines("1 The Lord\n2. is\n3my\n4\nshepherd 5\n10,000 times")
   expect found.map(line => line.number) == ["1", "2", "3", "4", ""]
