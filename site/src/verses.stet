@@ -239,17 +239,55 @@ fn settle(stanza: [Draft]) -> List<Line> {
     }
   }
 
-  var settled = List<Line>()
+  var settled = List<Line>(), end = 0
   for at, draft in stanza {
-    part = draft.asked else usual_part(settled.last()?.part else :second_half, stanza[at + 1..])
+    invariant settled.size == at and at <= end <= stanza.size
+    invariant end == stanza.size or starts_verse(stanza, end)
+    invariant every i in at..end { not starts_verse(stanza, i) }
+    invariant every i in 0..at {
+      if stanza[i].asked is some(part) {
+        settled[i].part == part
+      } else if i == stanza.size - 1 or starts_verse(stanza, i + 1) {
+        settled[i].part is :second_half
+      }
+    }
+
+    invariant if stanza.size > 1 and stanza.all(it => it.asked is none) and at > 0 {
+      settled[0].part is not :second_half
+        and (every i in 1..at {
+          (settled[i - 1].part is :first_half) == (settled[i].part is :second_half)
+        })
+        and match settled[at - 1].part {
+          :flex => end - at == 2
+          :first_half => end - at == 1 or end - at > 2
+          :second_half => end - at != 1
+        }
+    }
+
+    if at == end { end = end_of_verse(stanza, at) }
+    part = draft.asked else usual_part(settled.last()?.part else :second_half, stanza[at + 1..end])
     settled.push(Line { number: draft.number, part, opens_stanza: at == 0, words: draft.words })
   }
 
   settled
 }
 
-// Lines go in pairs. If there's an odd one, the last three make one verse, so that a stanza always
-// comes to rest on the tune's ending.
+// A verse needs two lines, so a number on its second line or on the stanza's last doesn't end it.
+fn end_of_verse(stanza: [Draft], start: Int) -> Int {
+  proved require 0 <= start < stanza.size and starts_verse(stanza, start)
+  claim result == stanza.size
+    or (start + 2 <= result < stanza.size - 1 and starts_verse(stanza, result))
+  claim every at in start + 1..result { not starts_verse(stanza, at) }
+
+  for at in start + 2..stanza.size - 1 {
+    if not stanza[at].number.is_empty() and stanza[at - 1].asked is none { return at }
+  }
+
+  stanza.size
+}
+
+// A verse's lines go in pairs. If there's an odd one, the last three go together, so that the verse
+// always comes to rest on the tune's ending.
 fn usual_part(previous: Part, following: [Draft]) -> Part {
   if previous is :first_half or following.is_empty() { return :second_half }
   if following[0].asked is not none { return :flex }

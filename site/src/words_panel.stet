@@ -26,7 +26,10 @@ pub view WordsPanel() {
         <li>
           "Lines go in pairs, one for each half of the tune. A blank line starts a new stanza."
         </li>
-        <li>"A stanza with an odd line ends in a verse of three, whose first line dips at a †."</li>
+        <li>
+          "A verse number starts the pairs again, except after a typed sign. A verse of one line joins the next, or at the stanza’s end the one before."
+        </li>
+        <li>"A verse with an odd line ends in a group of three, whose first line dips at a †."</li>
         <li>"To choose for yourself, end a first half with * and a dipping line with † or +."</li>
         <li>
           "A number at the start of a line isn’t sung. Spell out every number that should be."
