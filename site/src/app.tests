@@ -50,6 +50,19 @@ test "two numbered verses of three lines each have the whole tune, and no gap be
   expect tab.texts(css(".second_half .accent .letters")) == ["va", "strength", "shrink"]
 }
 
+test "punctuation that's typed after a sign is shown before it" {
+  tab = open_with(
+    each(
+      "The Lord is my shepherd*;\nI shall not want.",
+      "The Lord is my shepherd*; I shall not want.",
+    )
+  )
+  expect tab.texts(css(".line :is(.text, .sign)")).join(" ")
+    == "The Lord is my shep herd; * I shall not want."
+  tab.type("Words of the psalm", "He said * “Be still.”")
+  expect tab.texts(css(".line :is(.text, .sign)")) == ["He", "said", "*", "“Be", "still.”"]
+}
+
 test "words are spaced as they were typed" {
   tab = open_with("thy loving-kindness is—good")
   expect tab.texts(css(".spaced .letters")) == ["thy", "kind", "ness"]

@@ -101,6 +101,18 @@ test "punctuation stays with the nearer word, and an apostrophe inside one" {
   expect words.map(word => word.after) == [" ", "” — ", "-", "!'"]
 }
 
+test "punctuation after a sign goes with the word before, unless it touches the next" {
+  expect lines("a*;\nb").map(typed) == ["a;", "b"]
+  expect lines("a †;” b, + — (c * d)").map(typed) == ["a;”", "b, —", "(c", "d)"]
+  expect lines("a*; “b *;c").map(typed) == ["a;", "“b", ";c"]
+  expect lines("a*;†” b").map(typed) == ["a;”", "b"] and signs("a*;†” b") == "a*/b"
+}
+
+test "punctuation stays in its own row, which is left off if it has no word" {
+  expect lines("a *\n;\n* &\n— b").map(typed) == ["a", "— b"]
+  expect lines("a\n“* b").map(typed) == ["a", "“ b"]
+}
+
 test "a line reads back as it was typed" (picks: List<u8>) {
   pieces = ["a", "Lord", "e\u{300}", "é", "'", "’", "-", " ", "\t", ",", "“", "שלום", "🙏", "7"]
   row = "O{picks.map(pick => pieces[Int(pick) % pieces.size]).join("")}"
