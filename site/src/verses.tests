@@ -119,6 +119,40 @@ test "a line reads back as it was typed" (picks: List<u8>) {
   expect lines(row).map(typed) == [unicode.words(row).join(" ")]
 }
 
+// What each line of a row shows, apart from spaces. This reads it a character at a time.
+fn modeled_lines(row: [Str]) -> List<Text> {
+  var shown: List<Text> = [""], has_word = false, is_after_sign = false, touching = ""
+  for key in row {
+    if key == "a" and is_after_sign { shown.push("") }
+    if key is "a" | " " | "*" | "†" {
+      shown[shown.size - 1].add(replace(edit touching, ""))
+    } else {
+      touching.add(key)
+    }
+
+    if key == "a" {
+      shown[shown.size - 1].add(key)
+      (has_word, is_after_sign) = (true, false)
+    }
+
+    if key is "*" | "†" { is_after_sign = has_word }
+  }
+
+  shown[shown.size - 1].add(touching)
+  if has_word { shown } else { [] }
+}
+
+test "any short row with a word shows all its punctuation, each mark on the line that it belongs to" {
+  set_time_limit(120s)
+  keys: List<Str> = ["a", " ", "*", "†", ";", "“"]
+  for size in 1..=6 {
+    for code in 0..keys.size.pow(size) {
+      row = List.filled_by(size, at => keys[code / keys.size.pow(at) % keys.size])
+      expect lines(row.join("")).map(line => typed(line).replace(" ", "")) == modeled_lines(row)
+    }
+  }
+}
+
 type Typed = word(u8) | gap(u8) | sign(Bool) | new_row(has_number: Bool)
 
 // The claim on `lines` is about letters. This is about where one word ends and the next begins.
