@@ -31,6 +31,7 @@ pub view WordsPanel() {
         </li>
         <li>"A verse with an odd line ends in a group of three, whose first line dips at a †."</li>
         <li>"To choose for yourself, end a first half with * and a dipping line with † or +."</li>
+        <li>"Punctuation after a sign is printed before it, unless it touches the next word."</li>
         <li>
           "A number at the start of a line isn’t sung. Spell out every number that should be."
         </li>
