@@ -18,6 +18,10 @@ test "a verse is set to Tone VIII" {
     == ["The:C Lord:C is:C my:C |shep:D herd:C", "I:C |shall:B not:C want:AG"]
 }
 
+test "a sounded 's sings the note after the accent" {
+  expect sung("Sing of the prince's *", built_in[0]) == ["Sing:C of:C the:C |prince:D 's:C"]
+}
+
 test "a verse of three lines is set to two accents, with a flex" {
   expect sung("Hear my voice\nO Lord of glory\nand look on my misery", built_in[6]) == [
     "Hear:G my:G |voice:GF",

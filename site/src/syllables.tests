@@ -49,6 +49,11 @@ test "a grave accent sounds an e that the lexicon has as silent" {
   expect scanned("islèd") == "ISL-èd"
 }
 
+test "an 's is a syllable where it's heard, with either apostrophe" {
+  expect scanned("prince's, judge’s, church's, FOX'S") == "PRINCE-'s JUDGE-’s CHURCH-'s FOX-'s"
+  expect scanned("Moses's, king's, Enoch's") == "MO-ses-'s KING'S E-noch-'s"
+}
+
 test "a word that's divided by hand keeps its stress on the same vowel" {
   divisions: Divisions = Map.of(
     [("blessed", [0]), ("power", [0]), ("desire", [0, 2, 4])].list(),
