@@ -42,6 +42,21 @@ test "the lexicon's words are found under their endings" {
 
 test "every word of the lexicon reads as it's written there" { expect_all(entries.utf8_lossy()) }
 
+// The owner's own syllables stay as they are, so a stress that's corrected on one stays on it.
+test "an 's adds one weak syllable after just the hissing endings, whatever comes before them" {
+  set_time_limit(120s)
+  hissing = "s x z ch sh ce ge se ze".words().list()
+  others = "a c e g h y th ph ke te ve the che".words().list()
+  for stem in "a {entries.utf8_lossy()}".lower_ascii().replace("-", "").words() {
+    for owner in [Text(stem)] + (hissing + others).flat_map(it => ["{stem}{it}", Text(it)].list()) {
+      (plain, owning) = (beats(owner), beats("{owner}'s"))
+      expect owning.size == plain.size + Int(hissing.any(it => owner.ends_with(it)))
+      expect owning[..plain.size] == plain
+      expect owning[plain.size..].all(it => not it.is_stressed and it.start >= owner.size)
+    }
+  }
+}
+
 test "any spelling has a stress, and syllables that lie in order" (picks: List<u8>) {
   pieces = "a e i o u y E ' s ed eth le re be gu qu w x ck t ness ly tion ic".words().list()
   word = "x{picks.map(pick => pieces[Int(pick) % pieces.size]).join("")}"
