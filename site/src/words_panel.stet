@@ -36,6 +36,9 @@ pub view WordsPanel() {
           "A number at the start of a line isn’t sung. Spell out every number that should be."
         </li>
         <li>"Write crownèd to sound an e, heav’n to drop one, and presént to place a stress."</li>
+        <li>
+          "An ’s has a note of its own in words like prince’s and church’s. Join it by hand in one like Enoch’s."
+        </li>
       </ul>
     </details>
   </div>

@@ -12,6 +12,9 @@ const longest_word = 40
 const weak_suffixes = ["ness", "less", "ful", "ly", "ment", "ship", "hood", "ward", "some", "fold"]
 const verb_endings = ["eth", "est", "ing", "Ed"]
 
+// An 's is a syllable after one of these.
+const hissing_endings = ["s", "x", "z", "ch", "sh", "ce", "ge", "se", "ze"]
+
 // The stress comes one syllable before the first of these endings, and two before the second.
 const stress_before = [
   "tion", "sion", "gion", "nion", "cian", "cious", "tious", "cient", "tial", "cial", "ic",
@@ -54,7 +57,14 @@ fn as_listed(word: [u8]) -> List<Beat>? {
 }
 
 fn with_ending(word: [u8]) -> List<Beat>? {
-  if word.strip_suffix("'s") is some(owner) and has_vowel(owner) { return beats(owner) }
+  if word.strip_suffix("'s") is some(owner) {
+    if hissing_endings.any(it => owner.ends_with(it)) {
+      return beats(owner) + [Beat { start: owner.size, is_stressed: false }]
+    }
+
+    if has_vowel(owner) { return beats(owner) }
+  }
+
   if word.ends_with("s") and not ["ss", "us", "is"].any(it => word.ends_with(it)) {
     return plural(word)
   }
