@@ -32,6 +32,19 @@ test "a new psalm is listed in order, and is still open and corrected after a re
   expect listed(tab) == ["Psalm 23", "Psalm 51:1-4", "Psalm 100", "Psalm 121"]
 }
 
+test "the parts of a psalm are listed by their verses' numbers" {
+  tab = open_tab("/")
+  for title in [
+    "Psalm 120", "Psalm 119:105-112", "Psalm 119:9-16", "Psalm 119:33-40", "Psalm 119",
+  ] {
+    pick(tab, "New psalm")
+    tab.type("Title", title)
+  }
+
+  expect listed(tab).map(title => title.replace("Psalm ", ""))
+    == ["23", "100", "119", "119:9-16", "119:33-40", "119:105-112", "120", "121"]
+}
+
 test "a copy starts with the corrections, and then goes its own way" {
   tab = open_tab("/")
   click_syllable(tab, 0, 3)
