@@ -97,15 +97,27 @@ pub fn Psalter.contents(self) -> List<Int> {
   @psalms.keys().sorted_by(id => (sort_key(@psalms[id].heading()), id))
 }
 
-fn sort_key(title: Str) -> Text {
-  title.words().list().map(word => "{"0".repeat(zeros_before(word))}{word.lower_ascii()}").join(" ")
-}
-
 const digits = ascii_set("0123456789")
+const zeros = ascii_set("0")
 
-fn zeros_before(word: Str) -> Int {
-  count = word.bytes.skip(0, digits)
-  if count == 0 { 0 } else { max(4 - count, 0) }
+// A run of digits has its length put first, so a longer number sorts later, however long it is.
+fn sort_key(title: Str) -> List<Int> {
+  plain = title.words().list().join(" ").lower_ascii().into_bytes()
+  var key = List<Int>(), at = 0
+  while at < plain.size {
+    end = plain.skip(at, digits)
+    if end == at {
+      key.push(plain[at])
+      at += 1
+    } else {
+      number = plain[plain.skip(at, zeros)..end]
+      key.extend(['0', number.size])
+      for digit in number { key.push(digit) }
+      at = end
+    }
+  }
+
+  key
 }
 
 // Another tune takes the place of the psalm's, while a reshaped one is the same tune changed.
