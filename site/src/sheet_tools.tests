@@ -29,6 +29,14 @@ test "the count of short lines leads to each in turn" {
   }
 }
 
+test "mending a short line doesn't make the count skip the next" {
+  tab = open_with("Praise him\n\nPraise him\n\nPraise him")
+  tab.click("3 lines are too short")
+  tab.type("Words of the psalm", "O come and praise him\n\nPraise him\n\nPraise him")
+  tab.click("2 lines are too short")
+  expect tab.is_focused(css("#syllable-1-0"))
+}
+
 test "the key explains a flex only if there is one" {
   tab = open_with("Praise him\nPraise him\nPraise him")
   expect tab.has_text(css(".key"), "† Dip to A, and go on")
