@@ -37,6 +37,24 @@ test "mending a short line doesn't make the count skip the next" {
   expect tab.is_focused(css("#syllable-1-0"))
 }
 
+test "whichever lines are mended between presses, each press goes to the next that's still flagged" {
+  set_time_limit(120s)
+  (flawed, count) = ("Praise him", css(".short-lines"))
+  presses = each(1..=3)
+  tab = open_with("")
+  for flags in 1..8 {
+    tab.type("Words of the psalm", [flawed, flawed, flawed].join("\n\n"))
+    tab.reload()
+    for _ in 0..presses { tab.click(count) }
+    left = [0, 1, 2].filter(line => (flags >> line) % 2 == 1)
+    rows = [0, 1, 2].map(line => if left.has(line) { flawed } else { "O come and sing" })
+    tab.type("Words of the psalm", rows.join("\n\n"))
+    tab.click(count)
+    next = left.first_where(line => line >= presses) else left[0]
+    expect tab.is_focused(css("#syllable-{next}-0"))
+  }
+}
+
 test "the key explains a flex only if there is one" {
   tab = open_with("Praise him\nPraise him\nPraise him")
   expect tab.has_text(css(".key"), "† Dip to A, and go on")
