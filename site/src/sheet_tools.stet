@@ -45,12 +45,12 @@ pub view SheetTools() {
 
 // Each press goes to the next line that's flagged.
 view ShortLines() {
-  var presses = 0
+  var visited = -1
   live lines = pointing.flagged(desk.pointed)
 
   fn go_to_next() {
-    Window.focus(syllable_id(@lines[@presses % @lines.size], 0))
-    @presses += 1
+    @visited = @lines.first_where(line => line > @visited) else @lines[0]
+    Window.focus(syllable_id(@visited, 0))
   }
 
   if not @lines.is_empty() {
