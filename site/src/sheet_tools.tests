@@ -1,4 +1,4 @@
-import test_tabs { css }
+import test_tabs { BrowserTab, css }
 import ./helpers { open_with }
 
 with test_tabs
@@ -53,6 +53,65 @@ test "whichever lines are mended between presses, each press goes to the next th
     next = left.first_where(line => line >= presses) else left[0]
     expect tab.is_focused(css("#syllable-{next}-0"))
   }
+}
+
+const spell_out = "Spell out or remove the digits or & in this line."
+
+const with_digits = """
+  4 For 1000 years in your sight
+  are but as yesterday.
+  5 Give thanks & praise
+  to God for ever.
+  """
+
+// The flags under each line of the sheet.
+fn flags_by_line(tab: BrowserTab) -> List<List<Text>> {
+  List.filled_by(tab.count(css(".line")), at => tab.texts(css(".line:nth-child({at + 1}) .flag")))
+}
+
+test "lines with digits or & are flagged and counted, apart from short lines, until they're spelled out" {
+  tab = open_with(with_digits)
+  expect flags_by_line(tab) == [[spell_out], [], [spell_out], []]
+  for line in [0, 2, 0] {
+    tab.click("2 lines need spelling out")
+    expect tab.is_focused(css("#syllable-{line}-0"))
+  }
+
+  expect tab.count(css(".short-lines")) == 0
+  tab.click("Choose a tune")
+  expect tab.texts(css("[aria-label='Tone VIII'] .fit")) == ["Fits every line"]
+
+  tab.click("Words")
+  spelled = with_digits.replace("1000", "a thousand")
+  tab.type("Words of the psalm", spelled)
+  expect tab.is_visible("1 line needs spelling out")
+  tab.type("Words of the psalm", spelled.replace("&", "and"))
+  expect not tab.has_text(css(".sheet-tools"), "spelling out") and tab.count(css(".flag")) == 0
+}
+
+test "only the digits that start a line are its verse number" {
+  tab = open_with(
+    "[3] The Lord is my shepherd\n23:1 The Lord is my shepherd\n10,000 shall fall at thy right hand\n40 years long was I grieved"
+  )
+  expect flags_by_line(tab) == [[spell_out], [spell_out], [spell_out], []]
+  expect tab.texts(css(".verse-number")) == ["", "23", "", "40"]
+}
+
+test "a line may have both flags, and each count keeps its own place" {
+  tab = open_with("Psalm 1\n\nO praise him\n\nGive thanks & praise to God")
+  expect flags_by_line(tab).map(flags => flags.size) == [2, 1, 1]
+  for (count, line) in [
+    ("are too short", 0), ("need spelling out", 0), ("need spelling out", 2), ("are too short", 1),
+  ] {
+    tab.click("2 lines {count}")
+    expect tab.is_focused(css("#syllable-{line}-0"))
+  }
+}
+
+test "the warning about digits is printed" {
+  tab = open_with("For 1000 years in your sight")
+  tab.set_printing(true)
+  expect tab.is_visible(spell_out) and not tab.is_visible("1 line needs spelling out")
 }
 
 test "the key explains a flex only if there is one" {
