@@ -1,5 +1,6 @@
 import test_tabs { BrowserTab, css }
 import ./helpers { open_with }
+import ./tones
 
 with test_tabs
 
@@ -105,6 +106,24 @@ test "a line may have both flags, and each count keeps its own place" {
   ] {
     tab.click("2 lines {count}")
     expect tab.is_focused(css("#syllable-{line}-0"))
+  }
+}
+
+test "a line is warned of exactly when it shows a digit or & outside its number, whatever the tune" {
+  set_time_limit(120s)
+  pieces = ["O", "0", "9", "&", " ", "*", ",", "٣"]
+  first = each(0..8)
+  rows = List.filled_by(64, at => "{pieces[first]}{pieces[at / 8]}{pieces[at % 8]}")
+  tab = open_with("")
+  tab.paste("Words of the psalm", rows.map(row => "{row}\n{row} Lord").join("\n"))
+  expected =
+    tab.texts(css(".line .words")).map(shown => shown.bytes.any(it => "0123456789&".has(it)))
+  expect expected.has(true)
+  tab.click("Choose a tune")
+  for tune in ["Tone VIII", tones.built_in[first + 1].name] {
+    tab.click(tune)
+    expect tab.texts(css(".line")).map(line => line.contains(spell_out)) == expected
+    expect tab.is_visible("{expected.count(it => it)} lines need spelling out")
   }
 }
 
