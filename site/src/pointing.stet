@@ -210,7 +210,7 @@ pub fn count_too_short(lines: [Spoken], tune: Tune) -> Int {
   lines.count(it => tune.phrase(it.line.part).shape().is_too_long_for(it.stresses))
 }
 
-// The positions of the lines that are flagged.
+// The positions of the lines that are flagged as too short.
 pub fn flagged(sheet: [Pointed]) -> List<Int> {
   claim result == range_list(0, sheet.size).filter(at => sheet[at].is_too_short())
   claim result.size == sheet.count(it => it.is_too_short())
@@ -218,6 +218,18 @@ pub fn flagged(sheet: [Pointed]) -> List<Int> {
   var found = List<Int>()
   for at, line in sheet {
     if line.is_too_short() { found.push(at) }
+  }
+
+  found
+}
+
+// The positions of the lines that need spelling out, which no tune can change.
+pub fn to_spell_out(lines: [Spoken]) -> List<Int> {
+  claim result == range_list(0, lines.size).filter(at => lines[at].line.needs_spelling_out())
+
+  var found = List<Int>()
+  for at, spoken in lines {
+    if spoken.line.needs_spelling_out() { found.push(at) }
   }
 
   found

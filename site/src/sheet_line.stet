@@ -61,6 +61,9 @@ pub view SheetLine(pointed: Pointed, index: Int) {
       <Icon name={icons.volume_2}/>
     </button>
     if pointed.shortfall is some(shortfall) { <p class="flag">{shortfall.sentence()}</p> }
+    if line.needs_spelling_out() {
+      <p class="flag">"Spell out or remove the digits or & in this line."</p>
+    }
   </div>
 }
 

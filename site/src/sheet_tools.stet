@@ -21,7 +21,7 @@ pub view SheetTools() {
         }
       </div>
     </div>
-    <ShortLines/>
+    <FlagCounts/>
     <div class="segmented" role="group" aria-label="Above the words">
       for layout in Layout.all {
         <button
@@ -43,19 +43,30 @@ pub view SheetTools() {
   </div>
 }
 
-// Each press goes to the next line that's flagged.
-view ShortLines() {
+view FlagCounts() {
+  live short = pointing.flagged(desk.pointed)
+  live unspelled = pointing.to_spell_out(desk.spoken)
+
+  <FlagCount class="short-lines" lines={@short}>
+    "{@short.size.with_noun("line is", "lines are")} too short"
+  </FlagCount>
+  <FlagCount lines={@unspelled}>
+    "{@unspelled.size.with_noun("line needs", "lines need")} spelling out"
+  </FlagCount>
+}
+
+// Each press goes to the next of the lines.
+view FlagCount(lines: [Int], children: view(), ...button) {
   var visited = -1
-  live lines = pointing.flagged(desk.pointed)
 
   fn go_to_next() {
-    @visited = @lines.first_where(line => line > @visited) else @lines[0]
+    @visited = lines.first_where(line => line > @visited) else lines[0]
     Window.focus(syllable_id(@visited, 0))
   }
 
-  if not @lines.is_empty() {
-    <button class="small short-lines" on.click={go_to_next()}>
-      <Icon name={icons.flag}/>"{@lines.size.with_noun("line is", "lines are")} too short"
+  if not lines.is_empty() {
+    <button class="small flag-count" on.click={go_to_next()} ...>
+      <Icon name={icons.flag}/>children()
     </button>
   }
 }

@@ -17,6 +17,13 @@ pub data Line { number: Text, part: Part, opens_stanza: Bool, words: List<Word> 
 
 pub fn Line.keys(self) -> List<Text> { @words.map(word => word.key()) }
 
+// Digits and "&" stand for words that can't be guessed, so they don't get the notes that they need.
+pub fn Line.needs_spelling_out(self) -> Bool {
+  @words.any(word => has_shorthand(word.before) or word.letters.any(it => has_shorthand(it)) or has_shorthand(word.after))
+}
+
+fn has_shorthand(text: Str) -> Bool { text.bytes.any(byte => byte.is_digit() or byte == '&') }
+
 // A line before its part is settled. `asked` is the part that a typed * or † gave it.
 data Draft { number: Text, asked: Part?, words: List<Word> } where words.size > 0
 

@@ -33,7 +33,7 @@ pub view WordsPanel() {
         <li>"To choose for yourself, end a first half with * and a dipping line with † or +."</li>
         <li>"Punctuation after a sign is printed before it, unless it touches the next word."</li>
         <li>
-          "A number at the start of a line isn’t sung. Spell out every number that should be."
+          "Digits that start a line are its verse number, and aren’t sung, even in “40 years long”. Any other digit, or an &, is flagged until you spell it out or remove it."
         </li>
         <li>"Write crownèd to sound an e, heav’n to drop one, and presént to place a stress."</li>
         <li>
