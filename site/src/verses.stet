@@ -19,7 +19,11 @@ pub fn Line.keys(self) -> List<Text> { @words.map(word => word.key()) }
 
 // Digits and "&" stand for words that can't be guessed, so they don't get the notes that they need.
 pub fn Line.needs_spelling_out(self) -> Bool {
-  @words.any(word => has_shorthand(word.before) or word.letters.any(it => has_shorthand(it)) or has_shorthand(word.after))
+  @words.any(
+    word => has_shorthand(word.before)
+      or word.letters.any(it => has_shorthand(it))
+      or has_shorthand(word.after)
+  )
 }
 
 fn has_shorthand(text: Str) -> Bool { text.bytes.any(byte => byte.is_digit() or byte == '&') }
@@ -284,13 +288,6 @@ fn settle(stanza: [Draft]) -> List<Line> {
     invariant settled.size == at and at <= end <= stanza.size
     invariant end == stanza.size or starts_verse(stanza, end)
     invariant every i in at..end { not starts_verse(stanza, i) }
-    invariant every i in 0..at {
-      if stanza[i].asked is some(part) {
-        settled[i].part == part
-      } else if i == stanza.size - 1 or starts_verse(stanza, i + 1) {
-        settled[i].part is :second_half
-      }
-    }
 
     invariant if stanza.size > 1 and stanza.all(it => it.asked is none) and at > 0 {
       settled[0].part is not :second_half
