@@ -68,6 +68,19 @@ test "words are spaced as they were typed" {
   expect tab.texts(css(".spaced .letters")) == ["thy", "kind", "ness"]
 }
 
+test "a dash has the spaces that were typed around it, on screen and on paper" {
+  tab = open_with("my soul — it waits for the Lord\nmy soul—it waits for the Lord")
+  for is_printing in [false, true] {
+    tab.set_printing(is_printing)
+    expect tab.texts(css(":is(#syllable-0-1, #syllable-1-1) .text")) == ["soul —", "soul—"]
+    (apart, close) =
+      (tab.bounding_box(css("#syllable-0-1")), tab.bounding_box(css("#syllable-1-1")))
+    expect apart.width > close.width + 2.0
+    expect tab.bounding_box(css("#syllable-0-2")).x > apart.x + apart.width + 2.0
+    expect tab.bounding_box(css("#syllable-1-2")).x < close.x + close.width + 1.0
+  }
+}
+
 test "a soft hyphen in pasted words doesn't move the accent" {
   tab = open_with("The Lord is my shep\u{ad}herd")
   expect accented(tab) == ["shep"] and tab.count(css(".word")) == 5

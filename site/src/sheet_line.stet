@@ -109,7 +109,7 @@ view SyllableButton(pointed: Pointed, at: Int, ...button) {
     <span class="text">
       if syllable.from == 0 { {word.before} }
       <span class="letters">{syllable.text}</span>
-      if ends_word { {word.after.trim()} }
+      if ends_word { {word.after.trim_end()} }
     </span>
   </button>
 }
