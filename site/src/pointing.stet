@@ -2,6 +2,7 @@
 import ./fitting { Role, Shape, Span }
 import ./letters { letters_of }
 import ./lyrics { Lyrics }
+import ./rows
 import ./syllables { Syllable }
 import ./tune { Phrase, Pitch, Tune }
 import ./verses { Line }
@@ -19,7 +20,8 @@ pub fn speak(lyrics: Lyrics) -> List<Spoken> {
   // Every line that's read from the text is here, in order. Its type says that its syllables spell
   // it.
   claim result.map(spoken => spoken.line) == verses.lines(lyrics.text)
-  claim result.flat_map(spoken => verses.letters_in(spoken.line.words)) == letters_of(lyrics.text)
+  claim result.flat_map(spoken => verses.letters_in(spoken.line.words))
+    == lyrics.text.lines().flat_map(typed => letters_of(rows.read(typed).body))
   claim every index, spoken in result {
     every i, syllable in spoken.syllables {
       syllable.spot.line == index

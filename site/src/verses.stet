@@ -1,6 +1,7 @@
 // Reads typed text as lines of words, and decides which part of the tune each line is sung to.
 import unicode
 import ./letters { letters_of }
+import ./rows
 import ./tune { Part }
 
 // `before` and `after` hold the punctuation and the space around the letters. A letter is a whole
@@ -51,24 +52,31 @@ pub fn without_hints(text: Str) -> Text {
 }
 
 pub fn lines(text: Str) -> List<Line> {
-  // Every letter that was typed is in a word, once and in order, and there are no others.
-  claim result.flat_map(line => letters_in(line.words)) == letters_of(text)
+  // Every letter of a row's body is in a word, once and in order, and there are no others.
+  claim result.flat_map(line => letters_in(line.words))
+    == text.lines().flat_map(typed => letters_of(rows.read(typed).body))
 
   var found = List<Line>(), stanza = List<Draft>(), number = ""
-  rows = text.lines()
-  for at, row in rows {
+  typed_rows = text.lines()
+  for at, typed in typed_rows {
     invariant found.flat_map(line => letters_in(line.words))
         + stanza.flat_map(draft => letters_in(draft.words))
-      == rows[..at].flat_map(done => letters_of(done))
+      == typed_rows[..at].flat_map(done => letters_of(rows.read(done).body))
 
-    tidy = with_single_spaces(row)
-    if tidy.is_empty() { found.append(settle(replace(edit stanza, []))) }
-    (digits, rest) = cut_number(tidy)
-    if not digits.is_empty() { number = digits }
-    stanza.append(read_row(rest, edit number))
+    row = rows.read(typed)
+    if row.opening.is_empty() {
+      (digits, rest) = cut_number(row.body)
+      if not digits.is_empty() { number = digits }
+      stanza.append(read_row(rest, edit number))
+    } else {
+      // A response is a stanza of its own, and leaves any number for the verse after it.
+      var no_number = ""
+      found.append(settle(replace(edit stanza, read_row(row.body, edit no_number))))
+    }
+
+    if row.is_blank() or row.has_cue() { found.append(settle(replace(edit stanza, []))) }
   }
 
-  proof letters.of_rows(text)
   found + settle(stanza)
 }
 
@@ -126,7 +134,7 @@ fn close_with(edit drafts: List<Draft>, marks: Str) {
 }
 
 // This gives `unicode.words(row).join(" ")`, which has no claim that it keeps the letters.
-fn with_single_spaces(row: Str) -> Text {
+pub fn with_single_spaces(row: Str) -> Text {
   claim letters_of(result) == letters_of(row)
 
   var tidy = "", is_after_space = false

@@ -94,6 +94,34 @@ test "a verse's number is kept apart from its words" {
   expect found.map(typed) == ["The Lord", "is", "my", "shepherd 5", "10,000 times"]
 }
 
+test "a cue isn't sung, and ends its stanza" {
+  cue = each("R.", "℟", "℟.", "(R.)", "(℟)", "(℟.)")
+  expect signs("a\n{cue}\nb\nc") == "a/b*/c" and signs("a\nb\nc\t{cue} \nd") == "a†/b*/c/d"
+  expect lines("a; {cue}\n{cue} {cue}\n{cue} —\n{cue} b * {cue}").map(typed) == ["a;", "b"]
+}
+
+test "an R. that isn't first or last in its row, or touches something else, is a word" {
+  for row in [
+    "a R. b", "1 R. a", "R.a", "a*R.", "R., a", "a R", "a r.", "[R.] a", "(R. a)", "a R.)",
+  ] {
+    expect lines(row).flat_map(line => line.keys()).has("r")
+  }
+
+  expect signs("R. R. R.") == "r" and lines("a ℟ b\nc℟").map(typed) == ["a ℟ b", "c℟"]
+}
+
+test "a response is a stanza of one row, which only its signs divide" {
+  expect signs("a\nR. b\nc\nd") == "a/b/c*/d"
+  expect signs("a\nb\nR. c † d * e\nf") == "a*/b/c†/d*/e/f"
+  expect lines("a\nR. b * c\nd").map(line => line.opens_stanza) == [true, true, false, true]
+}
+
+test "a response has no verse number, and takes none from the row before" {
+  found = lines("2\nR. 1 a\n3 R.\nb\n4\nR. c\nd")
+  expect found.map(line => line.number) == ["", "3", "", "4"]
+  expect found.map(line => line.needs_spelling_out()) == [true, false, false, false]
+}
+
 test "punctuation stays with the nearer word, and an apostrophe inside one" {
   words = lines("“Name’s sake” — 'loving-kindness!'")[0].words
   expect words.map(word => word.key()) == ["name's", "sake", "loving", "kindness"]
