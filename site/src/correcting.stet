@@ -11,15 +11,16 @@ var dividing: Spot? = none
 
 pub fn take_up(chosen: Tool) { @tool = chosen }
 
+// `line` is a position on the sheet, here and in `click`.
 pub fn syllable_id(line: Int, at: Int) -> HtmlName { "syllable-{line}-{at}" }
 
-pub fn click(syllable: Syllable, at: Int) {
+pub fn click(syllable: Syllable, line: Int, at: Int) {
   match @tool {
     :stress => {
       desk.flip_stress(syllable)
 
       // A word is drawn afresh if it joins or leaves the ending, and would lose the focus.
-      Window.focus(syllable_id(syllable.spot.line, at))
+      Window.focus(syllable_id(line, at))
     }
     :division => @dividing = syllable.spot
   }

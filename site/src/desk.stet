@@ -2,6 +2,7 @@
 import storage
 import extra/undo
 import ./lyrics { Lyrics }
+import ./order
 import ./pointing
 import ./psalter { Psalm, Psalter, Retuning }
 import ./samples
@@ -30,8 +31,11 @@ pub live psalm = @book.psalms[@open_id]
 
 live lyrics = @psalm.lyrics
 pub live tune = @psalm.tune
+
+// These have each typed line once, so that's how it's counted. `sheet_order` adds the repeats.
 pub live spoken = pointing.speak(@lyrics)
 pub live pointed = pointing.point_all(@spoken, @tune)
+pub live sheet_order = order.of(verses.read(@lyrics.text).outlines)
 
 pub fn open(id: Int) {
   if id != @open_id { forget_history() }

@@ -32,7 +32,8 @@ action play(first: Int, last: Int) {
   id = desk.open_id
   var line = first
   while line <= last {
-    sounds = singing.sounds(desk.pointed.get(line) else return, desk.tune)
+    entry = desk.sheet_order.entries.get(line) else return
+    sounds = singing.sounds(desk.pointed[entry.line], desk.tune)
     Window.scroll_into_view(syllable_id(line, 0))
     for it in sounds {
       @position = (line, it.at)

@@ -15,8 +15,8 @@ pub view Sheet() {
       <p class="blank">"Type or paste the words of a psalm, and they’ll be marked here."</p>
     } else {
       <div class="lines">
-        for index, pointed in desk.pointed key index {
-          <SheetLine pointed={pointed} index={index}/>
+        for index, entry in desk.sheet_order.entries key index {
+          <SheetLine pointed={desk.pointed[entry.line]} entry={entry} index={index}/>
         }
       </div>
       <Key/>
@@ -36,6 +36,9 @@ view Key() {
         <span class="sign">"†"</span>
         " Dip to {tune.note_name(tune.phrase(:flex).accents[0].following)}, and go on"
       </span>
+    }
+    if desk.sheet_order.entries.any(it => it.kind is :response) {
+      <span><span class="sign">"R."</span>" Response, sung by all"</span>
     }
   </footer>
 }

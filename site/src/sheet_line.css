@@ -10,6 +10,12 @@
 .opens-stanza:not(:first-child) { margin-top: 1em }
 .verse-number { color: var(--rubric); font-size: 0.7em; align-self: start; margin-top: 1.3em }
 
+/* Rules set a response apart, since they print where a background may not. */
+.response { margin-inline: -0.4em; padding-inline: 0.4em; background: color-mix(in srgb, var(--rubric) 5%, transparent) }
+.response:has(> .cue) { padding-top: 0.2em; border-top: 1px solid var(--rubric) }
+.response:not(:has(+ .response > .verse-number)) { padding-bottom: 0.35em; border-bottom: 1px solid var(--rubric) }
+.cue { align-self: start; margin-top: 0.62em; color: var(--rubric) }
+
 /* What wraps hangs further in than a second half does, so that the two can't be confused. */
 .words { display: flex; flex-wrap: wrap; align-items: end; padding-left: 2.2em }
 .word, .ending { display: flex; flex-wrap: wrap; align-items: end }

@@ -3,12 +3,14 @@ import icons { Icon }
 import widgets/list_keys
 import ./correcting { syllable_id }
 import ./desk
+import ./order { Entry }
 import ./player
 import ./pointing { Move, Pointed }
 import ./settings
 import ./staff { Clef, Notes }
 
-pub view SheetLine(pointed: Pointed, index: Int) {
+// `index` is its position on the sheet, which tells one copy of a response from another.
+pub view SheetLine(pointed: Pointed, entry: Entry, index: Int) {
   // The Tab key stops once in a line, and the arrows move along it.
   var cursor = 0
   live tab_stop = min(@cursor, pointed.sung.size - 1)
@@ -23,18 +25,25 @@ pub view SheetLine(pointed: Pointed, index: Int) {
   }
 
   line = pointed.spoken.line
+  is_response = entry.kind is not :verse
 
   <div
     class="line {line.part.name}"
     class.opens-stanza={line.opens_stanza}
+    class.response={is_response}
     class.with-notes={settings.layout is :notes}
     class.too-short={pointed.is_too_short()}
   >
-    <span class="verse-number">{line.number}</span>
+    if is_response and line.opens_stanza {
+      <span class="cue">"R."</span>
+    } else {
+      <span class="verse-number">{line.number}</span>
+    }
     <div class="words" role="toolbar" aria-label="Line {index + 1}" on.keydown={move_cursor(event)}>
       for word in 0..@ending_start {
         <SheetWord
           pointed={pointed}
+          index={index}
           positions={@words[word]}
           tab_stop={@tab_stop}
           on.reach={@cursor = value}
@@ -46,6 +55,7 @@ pub view SheetLine(pointed: Pointed, index: Int) {
         for word in @ending_start..@words.size {
           <SheetWord
             pointed={pointed}
+            index={index}
             positions={@words[word]}
             tab_stop={@tab_stop}
             on.reach={@cursor = value}
@@ -67,7 +77,7 @@ pub view SheetLine(pointed: Pointed, index: Int) {
   </div>
 }
 
-view SheetWord(pointed: Pointed, positions: [Int], tab_stop: Int, on.reach: Int) {
+view SheetWord(pointed: Pointed, index: Int, positions: [Int], tab_stop: Int, on.reach: Int) {
   line = pointed.spoken.line
   spot = pointed.spoken.syllables[positions[0]].spot
 
@@ -76,6 +86,7 @@ view SheetWord(pointed: Pointed, positions: [Int], tab_stop: Int, on.reach: Int)
     for at in positions {
       <SyllableButton
         pointed={pointed}
+        index={index}
         at={at}
         tabindex={if at == tab_stop { 0 } else { -1 }}
         on.focus={on.reach(at)}
@@ -87,19 +98,19 @@ view SheetWord(pointed: Pointed, positions: [Int], tab_stop: Int, on.reach: Int)
   </span>
 }
 
-view SyllableButton(pointed: Pointed, at: Int, ...button) {
+view SyllableButton(pointed: Pointed, index: Int, at: Int, ...button) {
   syllable = pointed.spoken.syllables.get(at) else return
   word = pointed.spoken.line.words[syllable.spot.word]
   ends_word = syllable.to == word.letters.size
   <button
-    id={syllable_id(syllable.spot.line, at)}
+    id={syllable_id(index, at)}
     class="plain syllable {pointed.sung[at].role.name}"
     class.turn={pointed.turn == at}
-    class.sounding={player.syllable_in(syllable.spot.line) == at}
+    class.sounding={player.syllable_in(index) == at}
     class.corrected={pointed.spoken.corrected[at]}
     class.continues={not ends_word}
     aria-pressed={pointed.spoken.stresses[at]}
-    on.click={correcting.click(syllable, at)}
+    on.click={correcting.click(syllable, index, at)}
     ...
   >
     match settings.layout {

@@ -55,13 +55,13 @@ view FlagCounts() {
   </FlagCount>
 }
 
-// Each press goes to the next of the lines.
+// Each press goes to the next of the typed lines, and never to a repeat.
 view FlagCount(lines: [Int], children: view(), ...button) {
   var visited = -1
 
   fn go_to_next() {
     @visited = lines.first_where(line => line > @visited) else lines[0]
-    Window.focus(syllable_id(@visited, 0))
+    Window.focus(syllable_id(desk.sheet_order.position_of(@visited) else return, 0))
   }
 
   if not lines.is_empty() {

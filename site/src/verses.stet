@@ -51,12 +51,27 @@ pub fn without_hints(text: Str) -> Text {
   plain
 }
 
-pub fn lines(text: Str) -> List<Line> {
+// A typed row, and the indexes of the lines that it gave.
+pub data Outline { row: rows.Row, lines: List<Int> }
+
+pub fn Outline.is_response(self) -> Bool { not @row.opening.is_empty() and not @lines.is_empty() }
+
+// Every cue but the one that starts a response asks for a repeat.
+pub fn Outline.repeats(self) -> Int {
+  Int(not @row.opening.is_empty() and @lines.is_empty()) + Int(not @row.closing.is_empty())
+}
+
+// A response is in `lines` just once, however often it's repeated.
+pub data Reading { lines: List<Line>, outlines: List<Outline> }
+
+pub fn lines(text: Str) -> List<Line> { read(text).lines }
+
+pub fn read(text: Str) -> Reading {
   // Every letter of a row's body is in a word, once and in order, and there are no others.
-  claim result.flat_map(line => letters_in(line.words))
+  claim result.lines.flat_map(line => letters_in(line.words))
     == text.lines().flat_map(typed => letters_of(rows.read(typed).body))
 
-  var found = List<Line>(), stanza = List<Draft>(), number = ""
+  var found = List<Line>(), stanza = List<Draft>(), number = "", outlines = List<Outline>()
   typed_rows = text.lines()
   for at, typed in typed_rows {
     invariant found.flat_map(line => letters_in(line.words))
@@ -64,6 +79,7 @@ pub fn lines(text: Str) -> List<Line> {
       == typed_rows[..at].flat_map(done => letters_of(rows.read(done).body))
 
     row = rows.read(typed)
+    first = found.size + stanza.size
     if row.opening.is_empty() {
       (digits, rest) = cut_number(row.body)
       if not digits.is_empty() { number = digits }
@@ -75,9 +91,11 @@ pub fn lines(text: Str) -> List<Line> {
     }
 
     if row.is_blank() or row.has_cue() { found.append(settle(replace(edit stanza, []))) }
+    count = found.size + stanza.size - first
+    outlines.push(Outline { row, lines: List.filled_by(count, i => first + i) })
   }
 
-  found + settle(stanza)
+  Reading { lines: found + settle(stanza), outlines }
 }
 
 // The first line that has any words takes the verse's number. Punctuation after a sign goes back to

@@ -1,0 +1,26 @@
+// Gives each line of the sheet, with "R:" before a response's and "r:" before a repeat's.
+fn sung(text: Str) -> Text {
+  reading = verses.read(text)
+  shown = of(reading.outlines).entries.map(entry => {
+    mark = match entry.kind {
+      :verse => ""
+      :response => "R:"
+      :repeat => "r:"
+    }
+
+    "{mark}{reading.lines[entry.line].keys().join(" ")}"
+  })
+
+  shown.join("/")
+}
+
+test "a cue repeats the nearest response before it, after its own row's lines" {
+  expect sung("R. a * b\nc * d R.\ne\n℟") == "R:a/R:b/c/d/r:a/r:b/e/r:a/r:b"
+  expect sung("R. a\nR.\nR. b\nR.") == "R:a/r:a/R:b/r:b"
+  expect sung("R. a\nR. b R.") == "R:a/R:b/r:b"
+}
+
+test "a cue with no words after it is a repeat, and one with no response before it sings nothing" {
+  expect sung("R. a\nR. R.\nR. —\n2 R.") == "R:a/r:a/r:a/r:a/r:a"
+  expect sung("R.\na R.\nR. b") == "a/R:b" and sung("") == ""
+}
