@@ -24,3 +24,8 @@ test "a cue with no words after it is a repeat, and one with no response before 
   expect sung("R. a\nR. R.\nR. —\n2 R.") == "R:a/r:a/r:a/r:a/r:a"
   expect sung("R.\na R.\nR. b") == "a/R:b" and sung("") == ""
 }
+
+test "a cue is first or last in its row whatever directions are beside it, but not inside one" {
+  expect sung([`{All}R.{Softly}a`, `b{x}R.{y}`, `{R.} c {R.}`, `{All} R.`].join("\n"))
+    == "R:a/b/r:a/c/r:a"
+}

@@ -1,24 +1,50 @@
-// Parts a typed row into the cues at its ends, and the body that's read as words.
+// Parts a typed row into its directions, the cues at its ends, and the body that's read as words.
 import ./letters { letters_of }
 import ./verses { with_single_spaces }
 
+// `at` is how many bytes of the row come before it, once its spaces have been tidied.
+pub data Direction { text: Text, at: Int }
+
 // `opening` and `closing` are each a cue, or empty. A cue that's alone in its row closes it.
-pub data Row { opening: Text, body: Text, closing: Text }
+pub data Row { opening: Text, body: Text, closing: Text, directions: List<Direction> }
 
 pub fn read(typed: Str) -> Row {
-  cut_cues(with_single_spaces(typed))
+  (text, directions) = cut_directions(typed)
+  (opening, body, closing) = cut_cues(text)
+  Row { opening, body, closing, directions }
+}
+
+// Gives the row with single spaces, and with each direction taken for a space.
+fn cut_directions(typed: Str) -> (Text, List<Direction>) {
+  var text = "", directions = List<Direction>(), rest = typed
+  loop {
+    (before, some(opened)) = rest.cut('{') else break
+    (inside, some(after)) = opened.cut('}') else break
+    add_spaced(edit text, before)
+    directions.push(Direction { text: with_single_spaces(inside), at: text.size })
+    rest = after
+  }
+
+  add_spaced(edit text, rest)
+  (text, directions)
+}
+
+fn add_spaced(edit text: Text, stretch: Str) {
+  tidy = with_single_spaces(stretch)
+  if not text.is_empty() and not tidy.is_empty() { text.push(' ') }
+  text.add(tidy)
 }
 
 fn is_cue(text: Str) -> Bool { text is "R." | "℟" | "℟." | "(R.)" | "(℟)" | "(℟.)" }
 
-fn cut_cues(text: Str) -> Row {
+fn cut_cues(text: Str) -> (Str, Str, Str) {
   last = text.find_last(' ').map(at => at + 1) else 0
   to = if is_cue(text[last..]) { last } else { text.size }
   first = text[..to].find(' ') else 0
   from = if is_cue(text[..first]) { first } else { 0 }
-  Row { opening: text[..from], body: text[from..to], closing: text[to..] }
+  (text[..from], text[from..to], text[to..])
 }
 
 pub fn Row.has_cue(self) -> Bool { not @opening.is_empty() or not @closing.is_empty() }
 
-pub fn Row.is_blank(self) -> Bool { @body.is_empty() and not @has_cue() }
+pub fn Row.is_blank(self) -> Bool { @body.is_empty() and not @has_cue() and @directions.is_empty() }

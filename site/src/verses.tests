@@ -122,6 +122,32 @@ test "a response has no verse number, and takes none from the row before" {
   expect found.map(line => line.needs_spelling_out()) == [true, false, false, false]
 }
 
+test "a direction runs from a brace to the next closing one in its row, and isn't sung" {
+  expect lines(`{Softly} 1 a{b * 2 & R.}c {{d} e} {f`).map(typed) == [`a c e} {f`]
+  expect lines("a \{b\nc} d [e] Selah").map(typed) == [`a {b`, `c} d [e] Selah`]
+  expect lines(`{Softly} 1 a {2 &}`).map(line => (line.number, line.needs_spelling_out()))
+    == [("1", false)]
+}
+
+test "a row of directions alone doesn't end a stanza" {
+  expect signs("a\n\{All *} \{R.}\nb") == "a*/b" and signs("a\n\{}\nb") == "a*/b"
+  expect signs("a\n\{All} R.\nb") == "a/b" and signs("a\n\{All}\n\nb") == "a/b"
+}
+
+test "any short row is read as if its directions were spaces" {
+  set_time_limit(120s)
+  direction = `{R. 2 * & {a}`
+  keys: List<Str> = ["a", " ", "*", ",", "1", "R.", direction]
+  for size in 1..=5 {
+    for code in 0..keys.size.pow(size) {
+      row = List.filled_by(size, at => keys[code / keys.size.pow(at) % keys.size]).join("")
+      spaced = row.replace(direction, " ")
+      if spaced.is_blank() { continue }
+      expect lines("b\n{row}\nc") == lines("b\n{spaced}\nc")
+    }
+  }
+}
+
 test "punctuation stays with the nearer word, and an apostrophe inside one" {
   words = lines("“Name’s sake” — 'loving-kindness!'")[0].words
   expect words.map(word => word.key()) == ["name's", "sake", "loving", "kindness"]
