@@ -48,3 +48,14 @@ fn cut_cues(text: Str) -> (Str, Str, Str) {
 pub fn Row.has_cue(self) -> Bool { not @opening.is_empty() or not @closing.is_empty() }
 
 pub fn Row.is_blank(self) -> Bool { @body.is_empty() and not @has_cue() and @directions.is_empty() }
+
+pub type Region = opening | body | closing
+
+// Gives the directions ahead of the opening cue, those past the closing one, or the others.
+pub fn Row.directions_in(self, region: Region) -> List<Direction> {
+  @directions.filter(it => match region {
+    :opening => it.at < @opening.size
+    :body => @opening.size <= it.at <= @opening.size + @body.size
+    :closing => it.at > @opening.size + @body.size
+  })
+}

@@ -1,7 +1,7 @@
 // The marked psalm, which is both where stresses are corrected and what's printed.
 import ./desk
 import ./settings
-import ./sheet_line { SheetLine }
+import ./sheet_line { Interludes, SheetLine }
 import ./staff { TuneStaff }
 
 pub view Sheet() {
@@ -11,13 +11,15 @@ pub view Sheet() {
       <p class="tune-name">{desk.tune.name}</p>
       <div class="tune"><TuneStaff tune={desk.tune}/></div>
     </header>
-    if desk.pointed.is_empty() {
+    if desk.sheet_order.is_empty() {
       <p class="blank">"Type or paste the words of a psalm, and they’ll be marked here."</p>
     } else {
       <div class="lines">
         for index, entry in desk.sheet_order.entries key index {
+          <Interludes interludes={entry.above}/>
           <SheetLine pointed={desk.pointed[entry.line]} entry={entry} index={index}/>
         }
+        <Interludes interludes={desk.sheet_order.below}/>
       </div>
       <Key/>
     }
@@ -37,7 +39,7 @@ view Key() {
         " Dip to {tune.note_name(tune.phrase(:flex).accents[0].following)}, and go on"
       </span>
     }
-    if desk.sheet_order.entries.any(it => it.kind is :response) {
+    if desk.sheet_order.has_cue() {
       <span><span class="sign">"R."</span>" Response, sung by all"</span>
     }
   </footer>

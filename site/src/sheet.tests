@@ -152,6 +152,26 @@ test "a digit in a response is warned of on every copy, and counted once" {
   expect tab.is_visible("1 line needs spelling out")
 }
 
+test "a cue with no response above it is warned of between its stanzas, on screen and on paper" {
+  tab = open_with(
+    "Praise the Lord, all you nations;\nglorify him, all you peoples. R.\nGreat is his love for us;\nhe is faithful for ever."
+  )
+  expect parts(tab) == "first second first second" and tab.count(css(".flag-count")) == 0
+  for is_printing in [false, true] {
+    tab.set_printing(is_printing)
+    expect tab.texts(css(".lines > :nth-child(3) > *"))
+      == ["R.", "There is no response above to repeat."]
+    expect tab.texts(css(".cue")) == ["R."] and tab.has_text(css(".key"), "R. Response")
+  }
+}
+
+test "a psalm that has only a direction and a cue shows them, and has nothing to sing" {
+  tab = open_with(`{All} ℟`)
+  expect tab.texts(css(".direction, .cue, .flag"))
+    == ["All", "R.", "There is no response above to repeat."]
+  expect tab.is_disabled("Listen") and tab.count(css(".blank")) == 0
+}
+
 test "the key explains R. only if it's used" {
   tab = open_with("R. O praise the Lord")
   expect tab.has_text(css(".key"), "R. Response, sung by all")

@@ -1,4 +1,4 @@
-.line {
+.line, .interlude {
   display: grid;
   grid-template-columns: 1.7em minmax(0, 1fr) auto;
   align-items: baseline;
@@ -15,6 +15,11 @@
 .response:has(> .cue) { padding-top: 0.2em; border-top: 1px solid var(--rubric) }
 .response:not(:has(+ .response > .verse-number)) { padding-bottom: 0.35em; border-bottom: 1px solid var(--rubric) }
 .cue { align-self: start; margin-top: 0.62em; color: var(--rubric) }
+
+.interlude .cue { align-self: baseline; margin: 0 }
+.interlude:has(.direction) { break-after: avoid }
+.directions { grid-column: 2; display: flex; flex-wrap: wrap; gap: 0 0.6em; margin: 0.25em 0 0.1em }
+.direction { color: var(--rubric); font-size: 0.7em; overflow-wrap: anywhere }
 
 /* What wraps hangs further in than a second half does, so that the two can't be confused. */
 .words { display: flex; flex-wrap: wrap; align-items: end; padding-left: 2.2em }

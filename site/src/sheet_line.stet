@@ -3,7 +3,7 @@ import icons { Icon }
 import widgets/list_keys
 import ./correcting { syllable_id }
 import ./desk
-import ./order { Entry }
+import ./order { Entry, Interlude }
 import ./player
 import ./pointing { Move, Pointed }
 import ./settings
@@ -29,7 +29,7 @@ pub view SheetLine(pointed: Pointed, entry: Entry, index: Int) {
 
   <div
     class="line {line.part.name}"
-    class.opens-stanza={line.opens_stanza}
+    class.opens-stanza={entry.opens_stanza}
     class.response={is_response}
     class.with-notes={settings.layout is :notes}
     class.too-short={pointed.is_too_short()}
@@ -75,6 +75,22 @@ pub view SheetLine(pointed: Pointed, entry: Entry, index: Int) {
       <p class="flag">"Spell out or remove the digits or & in this line."</p>
     }
   </div>
+}
+
+pub view Interludes(interludes: [Interlude]) {
+  for i, interlude in interludes key i {
+    <div class="interlude" class.opens-stanza={interlude.opens_stanza}>
+      match interlude.rubric {
+        :directions(texts) => <p class="directions">
+          for at, text in texts key at { <span class="direction">{text}</span> }
+        </p>
+        :no_response => {
+          <span class="cue">"R."</span>
+          <p class="flag">"There is no response above to repeat."</p>
+        }
+      }
+    </div>
+  }
 }
 
 view SheetWord(pointed: Pointed, index: Int, positions: [Int], tab_stop: Int, on.reach: Int) {

@@ -56,11 +56,6 @@ pub data Outline { row: rows.Row, lines: List<Int> }
 
 pub fn Outline.is_response(self) -> Bool { not @row.opening.is_empty() and not @lines.is_empty() }
 
-// Every cue but the one that starts a response asks for a repeat.
-pub fn Outline.repeats(self) -> Int {
-  Int(not @row.opening.is_empty() and @lines.is_empty()) + Int(not @row.closing.is_empty())
-}
-
 // A response is in `lines` just once, however often it's repeated.
 pub data Reading { lines: List<Line>, outlines: List<Outline> }
 
