@@ -159,6 +159,21 @@ test "every panel and layout fits a phone" {
   }
 }
 
+test "a response and a long direction fit a phone, and the paper" {
+  set_time_limit(120s)
+  long = "\{{"Slowly".repeat(12)} and then softly}"
+  tab = open_with("")
+  tab.paste("Words of the psalm", "R.\n{long}\nR. {long} I shall not want * {long}\nR.")
+  tab.resize(360, 740)
+  for layout in ["Marks", "Notes"] {
+    tab.click(layout)
+    expect tab.count(css(".direction")) == 3 and not tab.overflows_horizontally(css("html"))
+  }
+
+  tab.set_printing(true)
+  expect not tab.overflows_horizontally(css("html"))
+}
+
 test "a line that wraps keeps its ending on one row" {
   tab = open_with("he leadeth me beside the still waters")
   for width in 320..420 by 20 {

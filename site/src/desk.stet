@@ -35,7 +35,7 @@ pub live tune = @psalm.tune
 // These have each typed line once, so that's how it's counted. `sheet_order` adds the repeats.
 pub live spoken = pointing.speak(@lyrics)
 pub live pointed = pointing.point_all(@spoken, @tune)
-pub live sheet_order = order.of(verses.read(@lyrics.text).outlines)
+pub live sheet_order = order.of(verses.read(@lyrics.text))
 
 pub fn open(id: Int) {
   if id != @open_id { forget_history() }

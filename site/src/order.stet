@@ -1,7 +1,8 @@
 // The order in which a psalm's lines are shown and sung. A repeat holds nothing but the index of a
 // response's line, so it can't come to differ from it.
+import ./framing { Frame }
 import ./rows { Direction }
-import ./verses { Outline }
+import ./verses { Line, Outline, Reading }
 
 pub type Kind = verse | response | repeat
 
@@ -9,8 +10,15 @@ pub type Kind = verse | response | repeat
 pub type Rubric = directions(List<Text>) | no_response
 pub data Interlude { rubric: Rubric, opens_stanza: Bool }
 
-// One line of the sheet. `line` is its index among the lines that were typed.
-pub data Entry { line: Int, kind: Kind, opens_stanza: Bool, above: List<Interlude> }
+// One line of the sheet. `line` is its index among the lines that were typed. `frames` has the
+// directions that were typed in it, by their words' indexes.
+pub data Entry {
+  line: Int,
+  kind: Kind,
+  opens_stanza: Bool,
+  above: List<Interlude>,
+  frames: Map<Int, Frame> = Map(),
+}
 
 pub type Order {
   pub readonly entries: List<Entry> = [],
@@ -21,9 +29,9 @@ pub type Order {
   is_after_break: Bool = true,
 }
 
-pub fn of(outlines: [Outline]) -> Order {
+pub fn of(reading: Reading) -> Order {
   var order = Order {}, response = List<Int>()
-  for outline in outlines {
+  for outline in reading.outlines {
     row = outline.row
     if row.is_blank() { order.end_stanza() }
     if outline.is_response() {
@@ -37,6 +45,7 @@ pub fn of(outlines: [Outline]) -> Order {
       for line in outline.lines { order.add_line(line, :verse, order.is_after_break) }
     }
 
+    order.frame_last_lines(outline, reading.lines)
     if not row.closing.is_empty() { order.add_repeat(response) }
     order.add_directions(row.directions_in(:closing))
   }
@@ -62,6 +71,19 @@ fn Order.add_line(edit self, line: Int, kind: Kind, opens_stanza: Bool) {
   @entries.push(Entry { line, kind, opens_stanza, above: replace(edit @below, []) })
   @parted = 0
   @is_after_break = false
+}
+
+// Puts a row's directions into its own lines, which have just been added.
+fn Order.frame_last_lines(edit self, outline: Outline, lines: [Line]) {
+  if outline.lines.is_empty() or outline.row.directions.is_empty() { return }
+  frames = framing.frames(outline.row, outline.lines.flat_map(line => lines[line].words))
+  var next = 0
+  for at in @entries.size - outline.lines.size..@entries.size {
+    for word in 0..lines[@entries[at].line].words.size {
+      if frames[next] is some(frame) { @entries[at].frames[word] = frame }
+      next += 1
+    }
+  }
 }
 
 fn Order.add_directions(edit self, directions: [Direction]) {

@@ -1,7 +1,7 @@
 // Gives each line of the sheet, with "R:" before a response's and "r:" before a repeat's.
 fn sung(text: Str) -> Text {
   reading = verses.read(text)
-  shown = of(reading.outlines).entries.map(entry => {
+  shown = of(reading).entries.map(entry => {
     mark = match entry.kind {
       :verse => ""
       :response => "R:"
@@ -34,7 +34,7 @@ test "a cue is first or last in its row whatever directions are beside it, but n
 // cue.
 fn laid_out(typed: [Str]) -> Text {
   reading = verses.read(typed.join("\n"))
-  order = of(reading.outlines)
+  order = of(reading)
   shown = order.entries.flat_map(
     entry => entry.above.map(written)
       + ["{gap(entry.opens_stanza)}{reading.lines[entry.line].keys().join(" ")}"]
@@ -63,4 +63,59 @@ test "directions go with the stanza below them, unless a blank line comes betwee
   expect laid_out(["a", `{x}`, `{y}`, "R. b", `{z}`, "c", `{w}`, "R."])
     == "¶a/¶<x>/<y>/b/¶<z>/c/¶<w>/b"
   expect laid_out(["a", `{x}`, "", "R. b", "", `{y}`, "", "c"]) == "¶a/<x>/¶b/¶<y>/¶c"
+}
+
+// Gives each line as it's shown, with its directions in braces, and with any sign that was typed.
+fn with_directions(text: Str) -> List<Text> {
+  reading = verses.read(text)
+  of(reading).entries.map(entry => {
+    line = reading.lines[entry.line]
+    var shown = ""
+    for at, word in line.words {
+      frame = entry.frames.get(at) else Frame { before: word.before, after: word.after }
+      sign = if at == line.words.size - 1 { line.part.sign } else { "" }
+      shown.add("{asides(frame.lead)}{frame.before}{word.letters.join("")}{frame.after}")
+      shown.add("{asides(frame.trail)}{sign}{asides(frame.past_sign)}")
+    }
+
+    shown.replace(" ", "")
+  })
+}
+
+fn asides(found: [framing.Aside]) -> Text {
+  found
+    .map(it => match it {
+      :direction(text) => "\{{text}}"
+      :marks(text) => text
+    })
+    .join("")
+}
+
+test "a direction keeps its place among the words, the punctuation and the signs" {
+  expect with_directions(`{w} 1. {x} “{y}a {z} — {w} b {x}.{y}`) == [`{w}{x}“{y}a{z}—{w}b{x}.{y}`]
+  expect with_directions(`a, {w} † {x} b *{y}`) == [`a,{w}†`, `{x}b*{y}`]
+  expect with_directions(`a * {x} ; {y} “b`) == ["a;*", `{x}{y}“b`]
+  expect with_directions(`1 1 {x} 1 {} a {y} a`) == [`1{x}1a{y}a`]
+}
+
+test "a response's directions aren't in its repeats" {
+  expect with_directions(`{x} R. {y} a {z}. {w} R. {v}`) == [`{x}{y}a{z}.{w}`, "a."]
+}
+
+test "any short row shows each direction once, and apart from its signs reads as it was typed" {
+  set_time_limit(120s)
+  keys: List<Str> = ["a", " ", "†", "“", `{x}`, "\u{e33}"]
+  for size in 1..=6 {
+    for code in 0..keys.size.pow(size) {
+      picks = List.filled_by(size, at => keys[code / keys.size.pow(at) % keys.size])
+      (row, shown) = (picks.join(""), with_directions(picks.join("")).join("").replace("†", ""))
+      if shown.is_empty() { continue }
+      bare = row.replace(" ", "").replace("†", "")
+      expect shown.count(`{x}`) == row.count(`{x}`)
+        and shown.replace(`{x}`, "") == bare.replace(`{x}`, "")
+
+      // Punctuation after a sign goes back to its word, and a Thai vowel clings to a space.
+      if not picks.has("†") and not picks.has("\u{e33}") { expect shown == bare }
+    }
+  }
 }

@@ -1,6 +1,6 @@
 // Parts a typed row into its directions, the cues at its ends, and the body that's read as words.
 import ./letters { letters_of }
-import ./verses { with_single_spaces }
+import ./verses { Word, with_single_spaces }
 
 // `at` is how many bytes of the row come before it, once its spaces have been tidied.
 pub data Direction { text: Text, at: Int }
@@ -58,4 +58,17 @@ pub fn Row.directions_in(self, region: Region) -> List<Direction> {
     :body => @opening.size <= it.at <= @opening.size + @body.size
     :closing => it.at > @opening.size + @body.size
   })
+}
+
+// Where in the body each of its words ends. They're sought from the end, so that a verse's number
+// can't be taken for one.
+pub fn Row.word_ends(self, words: [Word]) -> List<Int> {
+  var ends = List<Int>(), rest = @body[..]
+  for word in words.reversed() {
+    letters = word.letters.join("")
+    rest = rest.cut_last_text(letters).0
+    ends.push(rest.size + letters.size)
+  }
+
+  ends.reversed()
 }

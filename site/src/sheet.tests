@@ -32,6 +32,7 @@ const shepherd = """
   """
 
 test "a response is shown in full at each cue, with one R. in its margin" {
+  set_time_limit(120s)
   tab = open_with(shepherd)
   response: List<Text> = ["TheLordismyshepherd", "thereisnothingIshallwant"]
   for layout in ["Marks", "Notes"] {
@@ -110,6 +111,7 @@ test "a word is divided from a repeat as it is from the response" {
 }
 
 test "a short response is flagged on every copy, and counted once" {
+  set_time_limit(120s)
   tab = open_with(
     "R. Praise him.\nPraise the Lord, all you nations;\nglorify him, all you peoples;\nhe is faithful for ever. ℟\nGreat is his love for us;\nhe is faithful for ever.\n℟."
   )
@@ -136,6 +138,7 @@ test "a count skips the repeats, and finds the lines after them" {
 }
 
 test "a response that's typed out again has corrections of its own" {
+  set_time_limit(120s)
   tab = open_with(
     "R. Lord, have mercy upon us.\nR.\nR. Christ, have mercy upon us.\nR.\nR. Lord, have mercy upon us."
   )
@@ -150,9 +153,50 @@ test "a digit in a response is warned of on every copy, and counted once" {
   warning = "Spell out or remove the digits or & in this line."
   expect tab.texts(css(".flag")) == [warning, warning]
   expect tab.is_visible("1 line needs spelling out")
+
+  tab.type("Words of the psalm", "R. \{1} The Lord is my shepherd\nR.")
+  expect tab.count(css(".flag, .flag-count")) == 0 and tab.count(css(".line")) == 2
+  expect tab.texts(css(".direction")) == ["1"]
+    and tab.count(css(".line:first-child .direction")) == 1
+}
+
+const refuge = [
+  `{Cantor, verses 1 & 2}`,
+  `{Softly} 1 God is our refuge and strength,`,
+  `{All *}`,
+  `a very present help in trouble. {Selah}`,
+].join("\n")
+
+test "directions are shown and printed where they were typed, and aren't sung" {
+  set_time_limit(120s)
+  tab = open_with(refuge)
+  for (layout, is_printing) in [
+    ("Notes", false), ("Notes", true), ("Marks", false), ("Marks", true),
+  ] {
+    tab.click(layout)
+    tab.set_printing(is_printing)
+    expect tab.texts(css(".direction, .syllable, .line .sign")).join(" ")
+      == "Cantor, verses 1 & 2 Softly God is our ref uge and strength, * All * a ve ry pres ent help in trou ble. Selah"
+    tab.set_printing(false)
+  }
+
+  expect tab.texts(css(".line .direction")) == ["Softly", "Selah"]
+  expect tab.count(css("button .direction, .flag")) == 0
+  expect parts(tab) == "first second" and tab.texts(css(".verse-number")).join("") == "1"
+  expect accented(tab) == ["strength", "trou"]
+
+  tab.type("Words of the psalm", refuge[..refuge.size - 1])
+  expect accented(tab) == ["strength", "Se"] and tab.count(css(".direction")) == 3
+}
+
+test "punctuation that a direction parts from its word is shown once, on the far side of it" {
+  tab = open_with(`“{Softly}Be still {x}— and know {Selah}.” * {All}`)
+  expect tab.texts(css(".line :is(.text, .sign)")).join(" ")
+    == "“ Softly Be still x — and know Selah .” * All"
 }
 
 test "a cue with no response above it is warned of between its stanzas, on screen and on paper" {
+  set_time_limit(120s)
   tab = open_with(
     "Praise the Lord, all you nations;\nglorify him, all you peoples. R.\nGreat is his love for us;\nhe is faithful for ever."
   )

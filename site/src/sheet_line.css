@@ -11,7 +11,7 @@
 .verse-number { color: var(--rubric); font-size: 0.7em; align-self: start; margin-top: 1.3em }
 
 /* Rules set a response apart, since they print where a background may not. */
-.response { margin-inline: -0.4em; padding-inline: 0.4em; background: color-mix(in srgb, var(--rubric) 5%, transparent) }
+.response { background: color-mix(in srgb, var(--rubric) 5%, transparent) }
 .response:has(> .cue) { padding-top: 0.2em; border-top: 1px solid var(--rubric) }
 .response:not(:has(+ .response > .verse-number)) { padding-bottom: 0.35em; border-bottom: 1px solid var(--rubric) }
 .cue { align-self: start; margin-top: 0.62em; color: var(--rubric) }
@@ -28,6 +28,8 @@
 .second_half .words > :first-child { margin-left: -1.1em }
 .spaced { margin-right: 0.27em }
 .sign { margin-left: 0.35em; padding-bottom: 0.14em; color: var(--rubric) }
+.aside { display: grid; margin-left: 0.35em; padding-bottom: 0.14em }
+.aside.ahead { margin: 0 0.35em 0 0 }
 
 .syllable {
   display: grid;
@@ -55,9 +57,10 @@
 
 /* The gaps between words move inside their syllables, so that the staff has no breaks. */
 .with-notes .words { padding-left: 1.1em }
-.with-notes :is(.word, .ending) { align-items: start; margin: 0 }
+.with-notes :is(.word, .ending, .aside) { align-items: start; margin: 0 }
 .with-notes .words > :first-child { margin-left: -1.1em }
-.with-notes .syllable { padding-bottom: 0.3em }
+.with-notes :is(.syllable, .aside) { padding-bottom: 0.3em }
+.with-notes .sign ~ .aside { align-self: end }
 .with-notes .text { padding-inline: 0.16em }
 .with-notes .continues .text { padding-right: 0 }
 .with-notes .continues .text::after { content: "-" / ""; margin: 0 0 0 0.16em }
@@ -76,6 +79,7 @@
 
 /* The stresses are the editor's pencil marks, and aren't for the congregation. */
 @media screen {
+  .response { margin-inline: -0.4em; padding-inline: 0.4em }
   .hear { align-self: end; margin-right: -0.5rem; color: var(--faint) }
   .letters { position: relative }
 

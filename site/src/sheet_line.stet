@@ -3,11 +3,12 @@ import icons { Icon }
 import widgets/list_keys
 import ./correcting { syllable_id }
 import ./desk
+import ./framing { Aside, Frame }
 import ./order { Entry, Interlude }
 import ./player
 import ./pointing { Move, Pointed }
 import ./settings
-import ./staff { Clef, Notes }
+import ./staff { BlankStaff, Clef, Notes }
 
 // `index` is its position on the sheet, which tells one copy of a response from another.
 pub view SheetLine(pointed: Pointed, entry: Entry, index: Int) {
@@ -45,6 +46,7 @@ pub view SheetLine(pointed: Pointed, entry: Entry, index: Int) {
           pointed={pointed}
           index={index}
           positions={@words[word]}
+          frame={entry.frames.get(word)}
           tab_stop={@tab_stop}
           on.reach={@cursor = value}
         />
@@ -57,6 +59,7 @@ pub view SheetLine(pointed: Pointed, entry: Entry, index: Int) {
             pointed={pointed}
             index={index}
             positions={@words[word]}
+            frame={entry.frames.get(word)}
             tab_stop={@tab_stop}
             on.reach={@cursor = value}
           />
@@ -93,28 +96,47 @@ pub view Interludes(interludes: [Interlude]) {
   }
 }
 
-view SheetWord(pointed: Pointed, index: Int, positions: [Int], tab_stop: Int, on.reach: Int) {
+view SheetWord(pointed: Pointed, index: Int, positions: [Int], frame: Frame?, tab_stop: Int, on.reach: Int) {
   line = pointed.spoken.line
   spot = pointed.spoken.syllables[positions[0]].spot
 
   <span class="word" class.spaced={line.words[spot.word].after.ends_with(" ")}>
     if spot.word == 0 and settings.layout is :notes { <Clef has_b_flat={desk.tune.has_b_flat}/> }
+    if frame is some(it) { <Asides asides={it.lead} is_ahead={true}/> }
     for at in positions {
       <SyllableButton
         pointed={pointed}
         index={index}
         at={at}
+        frame={frame}
         tabindex={if at == tab_stop { 0 } else { -1 }}
         on.focus={on.reach(at)}
       />
     }
+    if frame is some(it) { <Asides asides={it.trail}/> }
     if spot.word == line.words.size - 1 and line.part is not :second_half {
       <span class="sign">{line.part.sign}</span>
     }
+    if frame is some(it) { <Asides asides={it.past_sign} has_staff={false}/> }
   </span>
 }
 
-view SyllableButton(pointed: Pointed, index: Int, at: Int, ...button) {
+// Directions, and any punctuation that they part from its word. They're outside every button.
+view Asides(asides: [Aside], is_ahead: Bool = false, has_staff: Bool = true) {
+  for i, aside in asides key i {
+    <span class="aside" class.ahead={is_ahead}>
+      if has_staff and settings.layout is :notes { <BlankStaff/> }
+      <span class="text">
+        match aside {
+          :direction(text) => <span class="direction">{text}</span>
+          :marks(text) => "{text}"
+        }
+      </span>
+    </span>
+  }
+}
+
+view SyllableButton(pointed: Pointed, index: Int, at: Int, frame: Frame?, ...button) {
   syllable = pointed.spoken.syllables.get(at) else return
   word = pointed.spoken.line.words[syllable.spot.word]
   ends_word = syllable.to == word.letters.size
@@ -134,9 +156,9 @@ view SyllableButton(pointed: Pointed, index: Int, at: Int, ...button) {
       :notes => <Notes pitches={pointed.sung[at].pitches} role={pointed.sung[at].role}/>
     }
     <span class="text">
-      if syllable.from == 0 { {word.before} }
+      if syllable.from == 0 { {frame?.before else word.before} }
       <span class="letters">{syllable.text}</span>
-      if ends_word { {word.after.trim_end()} }
+      if ends_word { {(frame?.after else word.after).trim_end()} }
     </span>
   </button>
 }

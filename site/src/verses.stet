@@ -175,7 +175,7 @@ fn push(edit text: Text, c: Char) {
 }
 
 // A verse's number isn't sung. It may be followed by a full stop, or run straight into a word.
-fn cut_number(row: Str) -> (Str, Str) {
+pub fn cut_number(row: Str) -> (Str, Str) {
   claim letters_of(result.1) == letters_of(row)
 
   (digits, after) = unicode.split_prefix_where(row, c => c.is_digit())
@@ -204,6 +204,8 @@ fn cut_at_signs(row: Str) -> List<(Text, Part?)> {
   pieces.push((piece, none))
   pieces
 }
+
+pub fn without_signs(text: Str) -> Text { cut_at_signs(text).map(it => it.0).join("") }
 
 fn read_words(line: Str) -> List<Word> {
   claim letters_in(result) == letters_of(line)
