@@ -1,7 +1,7 @@
 // A psalm's words, with the corrections that have been made to them. Nothing here knows of a tune,
 // and only this file can change a correction.
 import json { Json }
-import ./matching { Context, Holder }
+import ./matching { Context, Holder, Matching }
 import ./syllables { Divisions, Spot, Syllable }
 import ./verses { Line, Word }
 
@@ -13,11 +13,15 @@ data Waiting is Json { context: Context, letter: Int, is_stressed: Bool, holder:
 
 const max_waiting = 500
 
+// How things stood before a brace was last typed or deleted, which its partner may bring back.
+data Checkpoint is Json { text: Text, corrections: List<Correction>, waiting: List<Waiting> }
+
 pub type Lyrics {
   pub readonly text: Text = "",
   pub readonly divisions: Divisions = Map(),
   corrections: List<Correction> = [],
   waiting: List<Waiting> = [],
+  checkpoint: Checkpoint? = none,
 }
 
 pub Lyrics is Json
@@ -47,6 +51,7 @@ pub fn Lyrics.flip_stress(edit self, syllable: Syllable) {
   claim @text == old @text and identical(@divisions, old @divisions)
 
   is_stressed = not @is_stressed(syllable)
+  @checkpoint = none
   @corrections.retain(it => not it.is_on(syllable))
   if is_stressed != syllable.seems_stressed {
     @corrections.push(Correction { spot: syllable.spot, letter: syllable.vowel, is_stressed })
@@ -73,6 +78,7 @@ pub fn Lyrics.forget_corrections(edit self) {
 
   @corrections.clear()
   @waiting.clear()
+  @checkpoint = none
 }
 
 // Divides a word wherever it appears, or with none goes back to the estimate.
@@ -88,7 +94,36 @@ pub fn Lyrics.divide(edit self, key: Str, starts: List<Int>?) {
 pub fn Lyrics.retype(edit self, text: Str) {
   claim @text == text and identical(@divisions, old @divisions)
 
-  words = matching.between(keys_of(@text), keys_of(text), keys_of(common_start(@text, text)))
+  // An edit that leaves the sung words alone, as a whole direction does, moves no correction.
+  claim if keys_of(text) == keys_of(old @text) and open_braces(text) == open_braces(old @text) {
+    @corrections == old @corrections
+  }
+
+  keys = keys_of(text)
+  if open_braces(text) != open_braces(@text) { @pass_brace(text, keys) }
+  earlier = keys_of(@text)
+  if earlier != keys {
+    @follow(matching.between(earlier, keys, keys_of(common_start(@text, text))))
+  }
+
+  @text = text
+}
+
+// Half a direction is sung, or else hides the words as far as the next one. Following corrections
+// through that can mistake a word for its twin, so once it's whole or gone they're simply put back.
+fn Lyrics.pass_brace(edit self, text: Str, keys: [List<Text>]) {
+  if @checkpoint.take() is some(before)
+      and open_braces(before.text) == open_braces(text)
+      and keys_of(before.text) == keys {
+    (@text, @corrections, @waiting) = (before.text, before.corrections, before.waiting)
+  } else {
+    @checkpoint = Checkpoint { text: @text, corrections: @corrections, waiting: @waiting }
+  }
+}
+
+fn open_braces(text: Str) -> Int { text.count("\{") - text.count("}") }
+
+fn Lyrics.follow(edit self, words: Matching) {
   gone = Set.of(words.removed.values())
   @waiting.retain(it => not gone.has(it.context))
   for correction in replace(edit @corrections, []) {
@@ -116,7 +151,6 @@ pub fn Lyrics.retype(edit self, text: Str) {
   }
 
   @waiting.remove_range(0, max(@waiting.size - max_waiting, 0))
-  @text = text
 }
 
 fn keys_of(text: Str) -> List<List<Text>> { verses.lines(text).map(line => line.keys()) }

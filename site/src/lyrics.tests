@@ -231,3 +231,88 @@ test "whatever is typed or deleted around them, the corrected words are those th
     expect lyrics.syllables().map(it => lyrics.is_corrected(it)) == words.map(it => it.is_corrected)
   }
 }
+
+// Gives each line's syllables, with ' after a stress and ! after a correction.
+fn Lyrics.scanned(self) -> Text {
+  @syllables()
+    .map(it => {
+      marks = "{if @is_stressed(it) { "'" } else { "" }}{if @is_corrected(it) { "!" } else { "" }}"
+      "{it.spot.line}:{it.text}{marks}"
+    })
+    .join(" ")
+}
+
+// Types a direction at each edge of a word, and takes it out again in each of three ways.
+fn expect_unmoved_by(direction: Str, text: Str, corrected: [Int]) {
+  var lyrics = Lyrics(text)
+  for at in corrected { lyrics.flip_stress(lyrics.syllables()[at]) }
+  for at in 0..=text.size {
+    is_edge = [at - 1, at].any(i => (text.get(i) else ' ').is_space())
+    if not is_edge or text[..at].count("\{") > text[..at].count("}") { continue }
+    var typed = copy lyrics
+    typed.type_keys(at, direction)
+    expect (typed.text, typed.scanned()) == (typed.text, lyrics.scanned())
+    for is_backward in [true, false] {
+      var deleted = copy typed
+      deleted.delete_keys(at, direction.size, is_backward)
+      expect (typed.text, is_backward, deleted.scanned())
+        == (typed.text, is_backward, lyrics.scanned())
+    }
+
+    typed.retype(text)
+    expect typed.scanned() == lyrics.scanned()
+  }
+}
+
+test "a direction that's typed or deleted a key at a time moves no correction" {
+  set_time_limit(120s)
+  direction = each(`{All}`, `{Cantor, verses 1 & 2}`, `{all * R. all}`, `{}`)
+  text = each(
+    "All you nations",
+    "1 all all\n2 all",
+    "R. Praise him * all you lands\nall R.",
+    `all praise him {Selah} all`,
+    `Lord have mercy, Lord have mercy {twice}`,
+    `all all all all * all all {Selah}`,
+  )
+
+  for at in 0..Lyrics(text).syllables().size { expect_unmoved_by(direction, text, [at]) }
+}
+
+test "any direction, typed among any words, moves no correction" (
+  picks: List<(u8, Bool)>,
+  inside: List<u8>,
+) {
+  set_time_limit(120s)
+  (words, gaps) =
+    (["he", "the", "Lord"], [" ", " ", " ", " * ", "\n", " \{the} ", " R.\n", "\nR. "])
+  few = picks[..min(picks.size, 7)]
+  text = few.map(it => "{words[Int(it.0) % 3]}{gaps[Int(it.0) / 3 % 8]}").join("")
+  direction = inside[..min(inside.size, 3)].map(it => ["he", "the", "*", "R.", "2"][Int(it) % 5])
+  corrected = List.filled_by(few.size, at => at).filter(at => few[at].1)
+  expect_unmoved_by("\{{direction.join(" ")}}", text, corrected)
+}
+
+test "a stray brace elsewhere doesn't stop a direction from keeping the corrections" {
+  var lyrics = flipped(`all all all {twice}`, 2)
+  lyrics.type_keys(lyrics.text.size, each("\n\{", "\n}"))
+  lyrics.type_keys(8, `{All} `)
+  expect lyrics.corrected() == "0:2:all"
+}
+
+test "a click, or another word, while a direction is half typed isn't undone when it's whole" {
+  var lyrics = flipped("my God", 0)
+  lyrics.retype(`{All my God`)
+  var (clicked, cleared, longer) = (lyrics, lyrics, lyrics)
+  clicked.flip_stress(clicked.syllables()[2])
+  clicked.retype(`{All} my God`)
+  cleared.forget_corrections()
+  cleared.retype(`{All} my God`)
+  longer.retype(`{All O my God`)
+  longer.retype(`{All} O my God`)
+  expect [clicked, cleared, longer].map(it => it.corrected()) == ["0:0:my 0:1:God", "", "0:1:my"]
+}
+
+test "directions that are pasted on both sides of a word leave its correction" {
+  expect followed("O my God", 1, [`{All} O {x} my {y} God`, "O my God"]) == ["0:1:my", "0:1:my"]
+}

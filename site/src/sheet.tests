@@ -222,3 +222,16 @@ test "the key explains R. only if it's used" {
   tab.type("Words of the psalm", "O praise R. the Lord")
   expect not tab.has_text(css(".key"), "R.")
 }
+
+test "typing a direction into a corrected line changes none of its marks" {
+  set_time_limit(120s)
+  marks = css(".syllable[aria-pressed=true], .corrected, .accent, .lead_in, .turn, [data-move]")
+  tab = open_with(`R. All you nations, praise him {Selah} R.`)
+  click_syllable(tab, 1, 0)
+  click_syllable(tab, 0, 5)
+  before = tab.texts(marks)
+  tab.press_in("Words of the psalm", "control+home")
+  for key in ["right", "right", "right", "\{", "A", "l", "l", "}"] { tab.press(key) }
+  expect tab.value("Words of the psalm") == `R. {All}All you nations, praise him {Selah} R.`
+  expect tab.texts(marks) == before and corrected(tab) == ["All", "him", "All", "him"]
+}
