@@ -226,6 +226,25 @@ test "a psalm that an earlier version saved has all its words, divisions and cor
     == ["prince"]
 }
 
+// The page saved this while "R." was still a word, with "my" and "are" corrected.
+const saved_with_cues = `{"psalms":[[0,{"title":"Psalm 23","lyrics":{"text":"R. The Lord is my shepherd\nR.\nFresh and green are the pastures\nwhere he gives me repose.","divisions":{},"corrections":[{"spot":{"line":0,"word":4},"letter":1,"is_stressed":true},{"spot":{"line":2,"word":3},"letter":0,"is_stressed":true}],"waiting":[]},"tune":{"name":"Tone VIII","first_half":{"reciting":7,"lead_ins":[],"accents":[{"note":{"pitch":8},"following":{"pitch":7}}]},"second_half":{"reciting":7,"lead_ins":[{"pitch":6},{"pitch":7}],"accents":[{"note":{"pitch":5},"following":{"pitch":4}}]},"has_b_flat":false}}]],"next_id":3,"spare_tunes":[]}`
+
+test "a psalm that was saved with its cues sung keeps its corrections, however often it's saved again" {
+  set_time_limit(120s)
+  tab = open_blank_tab()
+  tab.store(:local, "psalter", saved_with_cues)
+  tab.visit("/")
+  for title in ["A", "B", "C"] {
+    expect tab.count(css(".line")) == 4 and corrected(tab) == ["my", "my", "are"]
+    expect tab.count(
+      css(":is(#syllable-0-3, #syllable-1-3, #syllable-2-3).corrected[aria-pressed=true]")
+    ) == 3
+    expect tab.is_visible("2 stresses corrected, shown in blue.")
+    tab.type("Title", title)
+    tab.reload()
+  }
+}
+
 test "the page opens on damaged data, and works on when storage is full" {
   tab = open_tab("/")
   tab.store(:local, "psalter", `{"psalms":[],"next_id":0}`)

@@ -4,8 +4,8 @@ import ./verses { Word }
 
 pub type Aside = direction(Text) | marks(Text)
 
-// What's shown around a word's letters, in this order. `before` and `after` are the punctuation that
-// no direction parts from them, and a line's sign comes after `trail`.
+// What's shown around a word's letters, in this order. `before` and `after` are the punctuation
+// that no direction parts from them, and a line's sign comes after `trail`.
 pub data Frame {
   lead: List<Aside> = [],
   before: Text,
@@ -62,7 +62,10 @@ fn frame(word: Word, placed: [Placed]) -> Frame? {
   var framed = Frame { before: ahead[before.size], after: behind[0] }
   if not before.is_empty() { framed.before = ahead[before.size].trim_start() }
   for at, it in before { framed.lead.append(loose(ahead[at]) + [:direction(it.text)]) }
-  for at, it in after { framed.trail.append([Aside.direction(it.text)].list() + loose(behind[at + 1])) }
+  for at, it in after {
+    framed.trail.append([Aside.direction(it.text)].list() + loose(behind[at + 1]))
+  }
+
   framed.past_sign = placed.filter(it => it.side is :past_sign).map(it => :direction(it.text))
   framed
 }

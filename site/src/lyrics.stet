@@ -2,6 +2,7 @@
 // and only this file can change a correction.
 import json { Json }
 import ./matching { Context, Holder, Matching }
+import ./renumbering
 import ./syllables { Divisions, Spot, Syllable }
 import ./verses { Line, Word }
 
@@ -24,7 +25,40 @@ pub type Lyrics {
   checkpoint: Checkpoint? = none,
 }
 
-pub Lyrics is Json
+pub Lyrics is Json {
+  version = 2
+
+  fn upgrade(take old: LyricsV1) -> Lyrics {
+    // Otherwise one old psalm could keep them all from opening.
+    claim never panics
+    claim terminates
+
+    moved = renumbering.by_old_spot(old.text)
+    corrections = old.corrections.filter_map(it => {
+      to = try moved.get(it.spot)
+      if it.letter < to.dropped { return none }
+      Correction { ..it, spot: to.spot, letter: it.letter - to.dropped }
+    })
+
+    waiting = old.waiting.map(it => Waiting { ..it, holder: renumbered(it.holder, moved) })
+    Lyrics { text: old.text, divisions: old.divisions, corrections, waiting }
+  }
+}
+
+// Lyrics as they were saved while cues and directions were sung.
+data LyricsV1 {
+  text: Text = "",
+  divisions: Divisions = Map(),
+  corrections: List<Correction> = [],
+  waiting: List<Waiting> = [],
+}
+
+pub LyricsV1 is Json
+
+fn renumbered(holder: Holder?, moved: Map<Spot, renumbering.Moved>) -> Holder? {
+  held = try holder
+  Holder { ..held, spot: (try moved.get(held.spot)).spot }
+}
 
 pub fn Lyrics.new(text: Str) -> Lyrics { Lyrics { text } }
 

@@ -316,3 +316,66 @@ test "a click, or another word, while a direction is half typed isn't undone whe
 test "directions that are pasted on both sides of a word leave its correction" {
   expect followed("O my God", 1, [`{All} O {x} my {y} God`, "O my God"]) == ["0:1:my", "0:1:my"]
 }
+
+data Saved { lyrics: Lyrics }
+Saved is Json { is_saved = true }
+
+data SavedEarlier is Json { lyrics: LyricsV1 }
+
+fn reopened(earlier: LyricsV1) -> Lyrics {
+  json.decode_saved<Saved>(json.encode(SavedEarlier { lyrics: earlier })).lyrics
+}
+
+// Each word of a row is different, so that it can be told by its text.
+const names = ["ax", "ex", "ix", "ox", "ux"]
+
+// Corrects every word that the old page sang, and stresses only the one that's named.
+fn corrected_earlier(text: Str, stressed: Str) -> LyricsV1 {
+  var corrections = List<Correction>()
+  for line, words in text.lines().flat_map(row => verses.plain_lines(row)) {
+    for at, word in words {
+      key = word.key()
+      letter = key.bytes.find_where(it => not it.is_digit()) else 0
+      corrections.push(Correction {
+        spot: Spot { line, word: at },
+        letter,
+        is_stressed: key.contains(stressed),
+      })
+    }
+  }
+
+  LyricsV1 { text, corrections }
+}
+
+test "in any short row that was saved earlier, each word that's still sung keeps its own correction" {
+  set_time_limit(120s)
+  keys: List<Str> = ["word ", "R. ", "℟ ", "* ", "1", "\{", "}"]
+  for size in 1..=5 {
+    for code in 0..keys.size.pow(size) {
+      picks = List.filled_by(size, at => keys[code / keys.size.pow(at) % keys.size])
+      row = List.filled_by(size, at => picks[at].replace("word", names[at])).join("")
+      for name in names.filter(it => row.contains(it)).list() + ["end"] {
+        lyrics = reopened(corrected_earlier("{row}\nand end", name))
+        for it in lyrics.syllables() {
+          expect (row, lyrics.is_corrected(it), lyrics.is_stressed(it))
+            == (row, true, it.text.contains(name))
+        }
+      }
+    }
+  }
+}
+
+test "an earlier psalm keeps its divisions, and a correction that's hidden in a run-together word" {
+  hidden = Waiting {
+    context: Context { before: "is", word: "my", after: "shepherd" },
+    letter: 1,
+    is_stressed: true,
+    holder: Holder { spot: Spot { line: 1, word: 1 } },
+  }
+
+  var divisions: Divisions = Map()
+  divisions["heaven"] = [0]
+  var lyrics = reopened(LyricsV1 { text: "\{All}\nR. mygood heaven", divisions, waiting: [hidden] })
+  lyrics.retype("\{All}\nR. my good heaven")
+  expect lyrics.corrected() == "0:0:my" and lyrics.syllables().size == 3
+}

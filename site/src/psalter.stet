@@ -28,7 +28,7 @@ pub type Psalter {
     every id, before in old @psalms { @psalms.get(id)?.lyrics == before.lyrics }
   }
 
-pub Psalter is Json
+pub Psalter is Json { is_saved = true }
 
 pub fn Psalter.new(first: Psalm) -> Psalter {
   var psalms = Map<Int, Psalm>()

@@ -3,7 +3,7 @@ import ./letters { letters_of }
 import ./verses { Word, with_single_spaces }
 
 // `at` is how many bytes of the row come before it, once its spaces have been tidied.
-pub data Direction { text: Text, at: Int }
+pub data Direction { text: Text, at: Size }
 
 // `opening` and `closing` are each a cue, or empty. A cue that's alone in its row closes it.
 pub data Row { opening: Text, body: Text, closing: Text, directions: List<Direction> }
@@ -47,7 +47,9 @@ fn cut_cues(text: Str) -> (Str, Str, Str) {
 
 pub fn Row.has_cue(self) -> Bool { not @opening.is_empty() or not @closing.is_empty() }
 
-pub fn Row.is_blank(self) -> Bool { @body.is_empty() and not @has_cue() and @directions.is_empty() }
+pub fn Row.is_blank(self) -> Bool {
+  @body.is_empty() and not @has_cue() and @directions.is_empty()
+}
 
 pub type Region = opening | body | closing
 
@@ -63,6 +65,8 @@ pub fn Row.directions_in(self, region: Region) -> List<Direction> {
 // Where in the body each of its words ends. They're sought from the end, so that a verse's number
 // can't be taken for one.
 pub fn Row.word_ends(self, words: [Word]) -> List<Int> {
+  claim result.size == words.size
+
   var ends = List<Int>(), rest = @body[..]
   for word in words.reversed() {
     letters = word.letters.join("")

@@ -96,7 +96,14 @@ pub view Interludes(interludes: [Interlude]) {
   }
 }
 
-view SheetWord(pointed: Pointed, index: Int, positions: [Int], frame: Frame?, tab_stop: Int, on.reach: Int) {
+view SheetWord(
+  pointed: Pointed,
+  index: Int,
+  positions: [Int],
+  frame: read Frame?,
+  tab_stop: Int,
+  on.reach: Int,
+) {
   line = pointed.spoken.line
   spot = pointed.spoken.syllables[positions[0]].spot
 
@@ -136,7 +143,7 @@ view Asides(asides: [Aside], is_ahead: Bool = false, has_staff: Bool = true) {
   }
 }
 
-view SyllableButton(pointed: Pointed, index: Int, at: Int, frame: Frame?, ...button) {
+view SyllableButton(pointed: Pointed, index: Int, at: Int, frame: read Frame?, ...button) {
   syllable = pointed.spoken.syllables.get(at) else return
   word = pointed.spoken.line.words[syllable.spot.word]
   ends_word = syllable.to == word.letters.size

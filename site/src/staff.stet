@@ -32,7 +32,9 @@ pub view Clef(has_b_flat: Bool) {
 
 // Carries the staff over something that isn't sung.
 pub view BlankStaff() {
-  <svg class="staff notes" viewBox="0 0 4 {height}" style.--width="4" aria-hidden="true"><Lines/></svg>
+  <svg class="staff notes" viewBox="0 0 4 {height}" style.--width="4" aria-hidden="true">
+    <Lines/>
+  </svg>
 }
 
 // The notes of one syllable, under a slur if there are several.

@@ -66,12 +66,25 @@ pub fn read(text: Str) -> Reading {
   claim result.lines.flat_map(line => letters_in(line.words))
     == text.lines().flat_map(typed => letters_of(rows.read(typed).body))
 
+  // Each row has its outline, and between them they have every line once, in order.
+  claim result.outlines.map(it => it.row) == text.lines().map(typed => rows.read(typed))
+  claim result.outlines.flat_map(it => it.lines) == range_list(0, result.lines.size)
+  claim every outline in result.outlines {
+    every line in outline.lines { 0 <= line < result.lines.size }
+  }
+
   var found = List<Line>(), stanza = List<Draft>(), number = "", outlines = List<Outline>()
   typed_rows = text.lines()
   for at, typed in typed_rows {
     invariant found.flat_map(line => letters_in(line.words))
         + stanza.flat_map(draft => letters_in(draft.words))
       == typed_rows[..at].flat_map(done => letters_of(rows.read(done).body))
+
+    invariant outlines.map(it => it.row) == typed_rows[..at].map(done => rows.read(done))
+    invariant outlines.flat_map(it => it.lines) == range_list(0, found.size + stanza.size)
+    invariant every outline in outlines {
+      every line in outline.lines { 0 <= line < found.size + stanza.size }
+    }
 
     row = rows.read(typed)
     first = found.size + stanza.size
@@ -91,6 +104,12 @@ pub fn read(text: Str) -> Reading {
   }
 
   Reading { lines: found + settle(stanza), outlines }
+}
+
+// The words of a row's lines, taking a cue as a word and braces as punctuation.
+pub fn plain_lines(typed: Str) -> List<List<Word>> {
+  var number = ""
+  read_row(cut_number(with_single_spaces(typed)).1, edit number).map(draft => draft.words)
 }
 
 // The first line that has any words takes the verse's number. Punctuation after a sign goes back to
@@ -207,7 +226,7 @@ fn cut_at_signs(row: Str) -> List<(Text, Part?)> {
 
 pub fn without_signs(text: Str) -> Text { cut_at_signs(text).map(it => it.0).join("") }
 
-fn read_words(line: Str) -> List<Word> {
+pub fn read_words(line: Str) -> List<Word> {
   claim letters_in(result) == letters_of(line)
 
   var words = List<Word>(), gap = ""
@@ -231,13 +250,13 @@ fn read_words(line: Str) -> List<Word> {
 fn graphemes_of(line: Str) -> List<Str> {
   claim result.flat_map(grapheme => letters_of(grapheme)) == letters_of(line)
 
-  var graphemes = List<Str>(), reader = unicode.graphemes(line)
-  while not reader.rest.is_empty() {
-    invariant graphemes.flat_map(done => letters_of(done)) + letters_of(reader.rest)
-      == letters_of(line)
+  var graphemes = List<Str>(), rest = line
+  while not rest.is_empty() {
+    invariant graphemes.flat_map(done => letters_of(done)) + letters_of(rest) == letters_of(line)
 
-    grapheme = reader.next() else panic("there's text left")
-    proof letters.of_joined(grapheme, reader.rest)
+    grapheme = unicode.first_graphemes(rest, 1)
+    rest = rest[grapheme.size..]
+    proof letters.of_joined(grapheme, rest)
     graphemes.push(grapheme)
   }
 
