@@ -235,3 +235,11 @@ test "typing a direction into a corrected line changes none of its marks" {
   expect tab.value("Words of the psalm") == `R. {All}All you nations, praise him {Selah} R.`
   expect tab.texts(marks) == before and corrected(tab) == ["All", "him", "All", "him"]
 }
+
+test "the help explains cues and directions" {
+  tab = open_with("")
+  tab.click("How the lines are read")
+  for words in ["make it a response", "repeats the nearest response", `like {Cantor}`] {
+    expect tab.has_text(css(".words-panel details"), words)
+  }
+}

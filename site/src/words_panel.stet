@@ -35,6 +35,15 @@ pub view WordsPanel() {
         <li>
           "Digits that start a line are its verse number, and aren’t sung, even in “40 years long”. Any other digit, or an &, is flagged until you spell it out or remove it."
         </li>
+        <li>
+          "Start a row with R., ℟ or (R.) and a space to make it a response. It’s just that one row, so part it with * or † if it’s long."
+        </li>
+        <li>
+          "The same cue on a row of its own, or at a row’s end after a space, repeats the nearest response above. A click on any copy corrects them all."
+        </li>
+        <li>
+          "Put a direction in braces, like \{Cantor} or \{Selah}. It’s printed in small red type where you typed it, and isn’t sung or repeated."
+        </li>
         <li>"Write crownèd to sound an e, heav’n to drop one, and presént to place a stress."</li>
         <li>
           "An ’s has a note of its own in words like prince’s and church’s. Join it by hand in one like Enoch’s."
