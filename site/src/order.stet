@@ -29,9 +29,41 @@ pub type Order {
   is_after_break: Bool = true,
 }
 
+// The lines of the last of these rows that's a response, if any is.
+spec fn last_response(outlines: [Outline]) -> [Int] {
+  last = outlines.last() else return []
+  if not last.row.opening.is_empty() and not last.lines.is_empty() { return last.lines }
+  last_response(outlines[..outlines.size - 1])
+}
+
+// Each row's own lines, and then the nearest response for each cue that doesn't start one.
+spec fn as_sung(outlines: [Outline]) -> [Int] {
+  last = outlines.last() else return []
+  response = last_response(outlines)
+  as_sung(outlines[..outlines.size - 1])
+    + last.lines
+    + (if not last.row.opening.is_empty() and last.lines.is_empty() { response } else { [] })
+    + (if not last.row.closing.is_empty() { response } else { [] })
+}
+
+spec fn all_lines(entries: [Entry]) -> [Int] { entries.map(it => it.line) }
+
+spec fn typed_lines(entries: [Entry]) -> [Int] {
+  entries.flat_map(it => if it.kind is :repeat { [] } else { [it.line] })
+}
+
 pub fn of(reading: Reading) -> Order {
+  claim all_lines(result.entries) == as_sung(reading.outlines)
+
+  // No typed line is lost, doubled or moved by the repeats around it.
+  claim typed_lines(result.entries) == reading.outlines.flat_map(it => it.lines)
+
   var order = Order {}, response = List<Int>()
-  for outline in reading.outlines {
+  for at, outline in reading.outlines {
+    invariant response == last_response(reading.outlines[..at])
+    invariant all_lines(order.entries) == as_sung(reading.outlines[..at])
+    invariant typed_lines(order.entries) == reading.outlines[..at].flat_map(it => it.lines)
+
     row = outline.row
     if row.is_blank() { order.end_stanza() }
     if outline.is_response() {
@@ -42,7 +74,7 @@ pub fn of(reading: Reading) -> Order {
       if not row.opening.is_empty() { order.add_repeat(response) }
       order.add_directions(row.directions_in(:body))
     } else {
-      for line in outline.lines { order.add_line(line, :verse, order.is_after_break) }
+      order.add_lines(outline.lines, :verse, order.is_after_break)
     }
 
     order.frame_last_lines(outline, reading.lines)
@@ -63,18 +95,33 @@ fn Order.add_repeat(edit self, response: [Int]) {
 }
 
 fn Order.add_stanza(edit self, lines: [Int], kind: Kind) {
-  for at, line in lines { @add_line(line, kind, at == 0 and not @open_at_heading()) }
+  if not lines.is_empty() { @add_lines(lines, kind, not @open_at_heading()) }
   @end_stanza()
 }
 
-fn Order.add_line(edit self, line: Int, kind: Kind, opens_stanza: Bool) {
-  @entries.push(Entry { line, kind, opens_stanza, above: replace(edit @below, []) })
+fn Order.add_lines(edit self, lines: [Int], kind: Kind, opens_stanza: Bool) {
+  claim all_lines(@entries) == all_lines(old @entries) + lines
+  claim typed_lines(@entries)
+    == typed_lines(old @entries) + if kind is :repeat { [] } else { lines }
+
+  for at, line in lines {
+    invariant all_lines(@entries) == all_lines(old @entries) + lines[..at]
+    invariant typed_lines(@entries)
+      == typed_lines(old @entries) + if kind is :repeat { [] } else { lines[..at] }
+
+    above = replace(edit @below, [])
+    @entries.push(Entry { line, kind, opens_stanza: opens_stanza and at == 0, above })
+  }
+
   @parted = 0
   @is_after_break = false
 }
 
 // Puts a row's directions into its own lines, which have just been added.
 fn Order.frame_last_lines(edit self, outline: Outline, lines: [Line]) {
+  claim all_lines(@entries) == all_lines(old @entries)
+  claim typed_lines(@entries) == typed_lines(old @entries)
+
   if outline.lines.is_empty() or outline.row.directions.is_empty() { return }
   frames = framing.frames(outline.row, outline.lines.flat_map(line => lines[line].words))
   var next = 0
@@ -115,5 +162,11 @@ pub fn Order.has_cue(self) -> Bool {
 
 // Where on the sheet a typed line is, leaving out its repeats.
 pub fn Order.position_of(self, line: Int) -> Int? {
+  claim if result is some(at) {
+    @entries[at].line == line and @entries[at].kind is not :repeat
+  }
+
+  claim (result is none) == not typed_lines(@entries).has(line)
+
   @entries.find_where(it => it.line == line and it.kind is not :repeat)
 }

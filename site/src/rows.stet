@@ -8,16 +8,38 @@ pub data Direction { text: Text, at: Size }
 // `opening` and `closing` are each a cue, or empty. A cue that's alone in its row closes it.
 pub data Row { opening: Text, body: Text, closing: Text, directions: List<Direction> }
 
+// A row's letters, less those between a "{" and the next "}".
+spec fn letters_outside(row: Str) -> [Int] {
+  decreases row.size
+
+  (before, some(opened)) = row.cut('{') else return letters_of(row)
+  (_, some(after)) = opened.cut('}') else return letters_of(row)
+  letters_of(before) + letters_outside(after)
+}
+
 pub fn read(typed: Str) -> Row {
+  // The body has every letter that isn't in a direction, or in a cue at one end.
+  claim letters_of(result.opening) + letters_of(result.body) + letters_of(result.closing)
+    == letters_outside(typed)
+  claim result.opening.is_empty() or (is_cue(result.opening) and result.body.starts_with(" "))
+  claim result.closing.is_empty()
+    or (is_cue(result.closing) and (result.body.is_empty() or result.body.ends_with(" ")))
+
   (text, directions) = cut_directions(typed)
   (opening, body, closing) = cut_cues(text)
+  proof letters.of_joined(opening, body.bytes + closing.bytes)
+  proof letters.of_joined(body, closing)
   Row { opening, body, closing, directions }
 }
 
 // Gives the row with single spaces, and with each direction taken for a space.
 fn cut_directions(typed: Str) -> (Text, List<Direction>) {
+  claim letters_of(result.0) == letters_outside(typed)
+
   var text = "", directions = List<Direction>(), rest = typed
   loop {
+    invariant letters_of(text) + letters_outside(rest) == letters_outside(typed)
+
     (before, some(opened)) = rest.cut('{') else break
     (inside, some(after)) = opened.cut('}') else break
     add_spaced(edit text, before)
@@ -30,14 +52,20 @@ fn cut_directions(typed: Str) -> (Text, List<Direction>) {
 }
 
 fn add_spaced(edit text: Text, stretch: Str) {
+  claim letters_of(text) == letters_of(old text) + letters_of(stretch)
+
   tidy = with_single_spaces(stretch)
+  proof letters.of_pushed(text, ' ')
   if not text.is_empty() and not tidy.is_empty() { text.push(' ') }
+  proof letters.of_joined(text, tidy)
   text.add(tidy)
 }
 
 fn is_cue(text: Str) -> Bool { text is "R." | "℟" | "℟." | "(R.)" | "(℟)" | "(℟.)" }
 
 fn cut_cues(text: Str) -> (Str, Str, Str) {
+  claim text.bytes == result.0.bytes + result.1.bytes + result.2.bytes
+
   last = text.find_last(' ').map(at => at + 1) else 0
   to = if is_cue(text[last..]) { last } else { text.size }
   first = text[..to].find(' ') else 0
