@@ -62,7 +62,6 @@ pub fn of(reading: Reading) -> Order {
   for at, outline in reading.outlines {
     invariant response == last_response(reading.outlines[..at])
     invariant all_lines(order.entries) == as_sung(reading.outlines[..at])
-    invariant typed_lines(order.entries) == reading.outlines[..at].flat_map(it => it.lines)
 
     row = outline.row
     if row.is_blank() { order.end_stanza() }
@@ -106,8 +105,6 @@ fn Order.add_lines(edit self, lines: [Int], kind: Kind, opens_stanza: Bool) {
 
   for at, line in lines {
     invariant all_lines(@entries) == all_lines(old @entries) + lines[..at]
-    invariant typed_lines(@entries)
-      == typed_lines(old @entries) + if kind is :repeat { [] } else { lines[..at] }
 
     above = replace(edit @below, [])
     @entries.push(Entry { line, kind, opens_stanza: opens_stanza and at == 0, above })

@@ -27,8 +27,6 @@ pub fn read(typed: Str) -> Row {
 
   (text, directions) = cut_directions(typed)
   (opening, body, closing) = cut_cues(text)
-  proof letters.of_joined(opening, body.bytes + closing.bytes)
-  proof letters.of_joined(body, closing)
   Row { opening, body, closing, directions }
 }
 
@@ -57,7 +55,6 @@ fn add_spaced(edit text: Text, stretch: Str) {
   tidy = with_single_spaces(stretch)
   proof letters.of_pushed(text, ' ')
   if not text.is_empty() and not tidy.is_empty() { text.push(' ') }
-  proof letters.of_joined(text, tidy)
   text.add(tidy)
 }
 

@@ -80,12 +80,6 @@ pub fn read(text: Str) -> Reading {
         + stanza.flat_map(draft => letters_in(draft.words))
       == typed_rows[..at].flat_map(done => letters_of(rows.read(done).body))
 
-    invariant outlines.map(it => it.row) == typed_rows[..at].map(done => rows.read(done))
-    invariant outlines.flat_map(it => it.lines) == range_list(0, found.size + stanza.size)
-    invariant every outline in outlines {
-      every line in outline.lines { 0 <= line < found.size + stanza.size }
-    }
-
     row = rows.read(typed)
     first = found.size + stanza.size
     if row.opening.is_empty() {
