@@ -209,7 +209,7 @@ test "any short row with a word shows all its punctuation, each mark on the line
 
 type Typed = word(u8) | gap(u8) | sign(Bool) | new_row(has_number: Bool)
 
-// The claim on `lines` is about letters. This is about where one word ends and the next begins.
+// The claim on `read` is about letters. This is about where one word ends and the next begins.
 test "typed words are read as those words, whatever comes between them" (typing: List<Typed>) {
   words = ["O", "Lord", "name’s", "crowne\u{300}d", "é", "שלום", "x7", "𐌰𐌽𐌳"]
   gaps = [", ", "-", "—", "\t", "\u{a0}", "\u{feff}", " ' ", " (", "” ", "🙏", "\r", "\n\n"]
