@@ -245,6 +245,24 @@ test "a psalm that was saved with its cues sung keeps its corrections, however o
   }
 }
 
+// The page saved this while a colon was punctuation, with "my", "can", "He" and "me" corrected.
+const saved_with_colons = `{"psalms":[[0,{"title":"Psalm 23","lyrics":{"stet_version":2,"text":"1 The Lord is my shepherd : therefore can I lack nothing.\n2 He shall feed me in a green pasture : and lead me forth.","divisions":{},"corrections":[{"spot":{"line":0,"word":3},"letter":1,"is_stressed":true},{"spot":{"line":0,"word":6},"letter":1,"is_stressed":false},{"spot":{"line":1,"word":0},"letter":1,"is_stressed":true},{"spot":{"line":1,"word":10},"letter":1,"is_stressed":true}],"waiting":[]},"tune":{"name":"Tone VIII","first_half":{"reciting":7,"lead_ins":[],"accents":[{"note":{"pitch":8},"following":{"pitch":7}}]},"second_half":{"reciting":7,"lead_ins":[{"pitch":6},{"pitch":7}],"accents":[{"note":{"pitch":5},"following":{"pitch":4}}]},"has_b_flat":false}}]],"next_id":3,"spare_tunes":[]}`
+
+test "a psalm that was saved with colons opens parted at them, with its corrections where they were" {
+  set_time_limit(120s)
+  tab = open_blank_tab()
+  tab.store(:local, "psalter", saved_with_colons)
+  tab.visit("/")
+  for title in ["A", "B", "C"] {
+    expect tab.count(css(".line")) == 4 and corrected(tab) == ["my", "can", "He", "me"]
+    expect tab.texts(css(".corrected[aria-pressed=false] .letters")) == ["can"]
+    expect tab.texts(css("#syllable-3-2.corrected .letters")) == ["me"]
+    expect tab.value("Words of the psalm").count(" : ") == 2
+    tab.type("Title", title)
+    tab.reload()
+  }
+}
+
 test "the page opens on damaged data, and works on when storage is full" {
   tab = open_tab("/")
   tab.store(:local, "psalter", `{"psalms":[],"next_id":0}`)

@@ -2,7 +2,7 @@
 // and only this file can change a correction.
 import json { Json }
 import ./matching { Context, Holder, Matching }
-import ./renumbering
+import ./renumbering { Moved }
 import ./syllables { Divisions, Spot, Syllable }
 import ./verses { Line, Word }
 
@@ -26,22 +26,56 @@ pub type Lyrics {
 }
 
 pub Lyrics is Json {
-  version = 2
+  version = 3
 
-  fn upgrade(take old: LyricsV1) -> Lyrics {
+  fn upgrade(take old: LyricsV2) -> Lyrics {
     // Otherwise one old psalm could keep them all from opening.
     claim never panics
     claim terminates
 
-    moved = renumbering.by_old_spot(old.text)
-    corrections = old.corrections.filter_map(it => {
-      to = try moved.get(it.spot)
-      if it.letter < to.dropped { return none }
-      Correction { ..it, spot: to.spot, letter: it.letter - to.dropped }
-    })
+    moved = renumbering.across_colons(old.text)
+    Lyrics {
+      text: old.text,
+      divisions: old.divisions,
+      corrections: moved_corrections(old.corrections, moved),
+      waiting: moved_waiting(old.waiting, moved),
+      checkpoint: old.checkpoint.map(it => it.across_colons()),
+    }
+  }
+}
 
-    waiting = old.waiting.map(it => Waiting { ..it, holder: renumbered(it.holder, moved) })
-    Lyrics { text: old.text, divisions: old.divisions, corrections, waiting }
+fn Checkpoint.across_colons(self) -> Checkpoint {
+  moved = renumbering.across_colons(@text)
+  Checkpoint {
+    text: @text,
+    corrections: moved_corrections(@corrections, moved),
+    waiting: moved_waiting(@waiting, moved),
+  }
+}
+
+// Lyrics as they were saved while every colon was punctuation.
+data LyricsV2 {
+  text: Text = "",
+  divisions: Divisions = Map(),
+  corrections: List<Correction> = [],
+  waiting: List<Waiting> = [],
+  checkpoint: Checkpoint? = none,
+}
+
+pub LyricsV2 is Json {
+  version = 2
+
+  fn upgrade(take old: LyricsV1) -> LyricsV2 {
+    claim never panics
+    claim terminates
+
+    moved = renumbering.by_old_spot(old.text)
+    LyricsV2 {
+      text: old.text,
+      divisions: old.divisions,
+      corrections: moved_corrections(old.corrections, moved),
+      waiting: moved_waiting(old.waiting, moved),
+    }
   }
 }
 
@@ -55,7 +89,19 @@ data LyricsV1 {
 
 pub LyricsV1 is Json
 
-fn renumbered(holder: Holder?, moved: Map<Spot, renumbering.Moved>) -> Holder? {
+fn moved_corrections(corrections: [Correction], moved: Map<Spot, Moved>) -> List<Correction> {
+  corrections.filter_map(it => {
+    to = try moved.get(it.spot)
+    if it.letter < to.dropped { return none }
+    Correction { ..it, spot: to.spot, letter: it.letter - to.dropped }
+  })
+}
+
+fn moved_waiting(waiting: [Waiting], moved: Map<Spot, Moved>) -> List<Waiting> {
+  waiting.map(it => Waiting { ..it, holder: renumbered(it.holder, moved) })
+}
+
+fn renumbered(holder: Holder?, moved: Map<Spot, Moved>) -> Holder? {
   held = try holder
   Holder { ..held, spot: (try moved.get(held.spot)).spot }
 }

@@ -349,7 +349,7 @@ fn corrected_earlier(text: Str, stressed: Str) -> LyricsV1 {
 
 test "in any short row that was saved earlier, each word that's still sung keeps its own correction" {
   set_time_limit(120s)
-  keys: List<Str> = ["word ", "R. ", "℟ ", "* ", "1", "\{", "}"]
+  keys: List<Str> = ["word ", "R. ", "℟ ", "* ", ": ", "1", "\{", "}"]
   for size in 1..=5 {
     for code in 0..keys.size.pow(size) {
       picks = List.filled_by(size, at => keys[code / keys.size.pow(at) % keys.size])
@@ -378,4 +378,55 @@ test "an earlier psalm keeps its divisions, and a correction that's hidden in a 
   var lyrics = reopened(LyricsV1 { text: "\{All}\nR. mygood heaven", divisions, waiting: [hidden] })
   lyrics.retype("\{All}\nR. my good heaven")
   expect lyrics.corrected() == "0:0:my" and lyrics.syllables().size == 3
+}
+
+// Opens these lyrics as if they'd been saved while a colon was punctuation, with one for each ";".
+fn reopened_with_colons(lyrics: Lyrics) -> Lyrics {
+  saved = json.encode(Saved { lyrics }).replace(`"stet_version":3`, `"stet_version":2`)
+  json.decode_saved<Saved>(saved.replace(";", ":")).lyrics
+}
+
+test "in any short row that was saved before colons were signs, each word keeps its own correction" {
+  set_time_limit(120s)
+  keys: List<Str> = ["word", " ", " ; ", ";", "R. ", "*", "1", `{x}`]
+  for size in 1..=5 {
+    for code in 0..keys.size.pow(size) {
+      picks = List.filled_by(size, at => keys[code / keys.size.pow(at) % keys.size])
+      row = List.filled_by(size, at => picks[at].replace("word", names[at])).join("")
+      if not row.has(';') { continue }
+      var earlier = Lyrics("{row}\nand ; end")
+      for at, it in earlier.syllables() {
+        earlier.corrections.push(Correction {
+          spot: it.spot,
+          letter: it.vowel,
+          is_stressed: at % 2 == 0,
+        })
+      }
+
+      lyrics = reopened_with_colons(earlier)
+      expect lyrics.text == earlier.text.replace(";", ":")
+      expect lyrics.syllables().size == earlier.corrections.size
+      for at, it in lyrics.syllables() {
+        expect (row, lyrics.is_corrected(it), lyrics.is_stressed(it)) == (row, true, at % 2 == 0)
+      }
+    }
+  }
+}
+
+test "a psalm from before colons were signs keeps its divisions, and a hidden correction" {
+  var earlier = flipped("O God ; thou art my heaven", 4)
+  earlier.divide("heaven", [0])
+  earlier.retype("O God ; thou art mygood heaven")
+  var lyrics = reopened_with_colons(earlier)
+  lyrics.retype("O God : thou art my good heaven")
+  expect lyrics.corrected() == "1:2:my" and lyrics.syllables().size == 7
+}
+
+test "a direction that was half typed before colons were signs can be finished" {
+  var earlier = flipped("O God ; thou art my God", 4)
+  earlier.retype(`{All ; O God ; thou art my God`)
+  var lyrics = reopened_with_colons(earlier)
+  expect lyrics.corrected() == "2:2:my"
+  lyrics.retype(`{All :} O God : thou art my God`)
+  expect lyrics.corrected() == "1:2:my"
 }

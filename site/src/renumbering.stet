@@ -1,5 +1,5 @@
-// Before there were cues and directions, their words were sung, and so counted in a word's spot.
-// This works out where each of the words that are still sung has gone.
+// A word's spot counts the lines and words before it, so it moves when a text is read in a new way.
+// This works out where the words of a psalm that was saved earlier have gone.
 import ./rows { Row }
 import ./syllables { Spot }
 import ./verses { Word }
@@ -9,9 +9,12 @@ pub data Moved { spot: Spot, dropped: Size }
 
 data Placed { spot: Spot, word: Word }
 
+// Before there were cues and directions, their words were sung. This leaves the colons as they were
+// then, since `across_colons` comes after it.
 pub fn by_old_spot(text: Str) -> Map<Spot, Moved> {
   var moved = Map<Spot, Moved>(), old_lines = List<List<Word>>()
-  (reading, typed) = (verses.read(text), text.lines())
+  plain = with_plain_colons(text)
+  (reading, typed) = (verses.read(plain), plain.lines())
   for at, outline in reading.outlines {
     var earlier = List<Placed>()
     for words in verses.plain_lines(typed[at]) {
@@ -32,6 +35,26 @@ pub fn by_old_spot(text: Str) -> Map<Spot, Moved> {
   }
 
   moved
+}
+
+// Before a colon could part a line, the same words were sung in the same order, on fewer lines.
+pub fn across_colons(text: Str) -> Map<Spot, Moved> {
+  var moved = Map<Spot, Moved>()
+  earlier = spots(with_plain_colons(text))
+  for at, spot in spots(text) {
+    if earlier.get(at) is some(was) { moved[was] = Moved { spot, dropped: 0 } }
+  }
+
+  moved
+}
+
+// A semicolon is read as every colon used to be.
+fn with_plain_colons(text: Str) -> Text { text.replace(":", ";") }
+
+fn spots(text: Str) -> List<Spot> {
+  var found = List<Spot>()
+  for at, line in verses.lines(text) { found.append(placed(line.words, at).map(it => it.spot)) }
+  found
 }
 
 fn placed(words: [Word], line: Int) -> List<Placed> {

@@ -5,7 +5,8 @@ import ./verses { Word, with_single_spaces }
 // `at` is how many bytes of the row come before it, once its spaces have been tidied.
 pub data Direction { text: Text, at: Size }
 
-// `opening` and `closing` are each a cue, or empty. A cue that's alone in its row closes it.
+// `opening` and `closing` are each a cue, or empty. A cue that's alone in its row closes it. The
+// body has a "*" for each colon that stood alone, so nothing that reads it can tell the two apart.
 pub data Row { opening: Text, body: Text, closing: Text, directions: List<Direction> }
 
 // A row's letters, less those between a "{" and the next "}".
@@ -26,7 +27,8 @@ pub fn read(typed: Str) -> Row {
     or (is_cue(result.closing) and (result.body.is_empty() or result.body.ends_with(" ")))
 
   (text, directions) = cut_directions(typed)
-  (opening, body, closing) = cut_cues(text)
+  signed = with_colons_as_signs(text, not typed.starts_with(":"))
+  (opening, body, closing) = cut_cues(signed)
   Row { opening, body, closing, directions }
 }
 
@@ -56,6 +58,19 @@ fn add_spaced(edit text: Text, stretch: Str) {
   proof letters.of_pushed(text, ' ')
   if not text.is_empty() and not tidy.is_empty() { text.push(' ') }
   text.add(tidy)
+}
+
+// Takes a row with single spaces. Any at its start have been trimmed, so `may_open` says whether a
+// colon there had one before it.
+fn with_colons_as_signs(row: Str, may_open: Bool) -> Text {
+  var signed = "", is_after_space = may_open
+  for c in row.chars {
+    is_alone = c == ':' and is_after_space and (row.get(signed.size + 1) else ' ') == ' '
+    signed.push_char(if is_alone { '*' } else { c })
+    is_after_space = c == ' '
+  }
+
+  signed
 }
 
 fn is_cue(text: Str) -> Bool { text is "R." | "℟" | "℟." | "(R.)" | "(℟)" | "(℟.)" }
