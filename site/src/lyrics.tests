@@ -317,6 +317,16 @@ test "directions that are pasted on both sides of a word leave its correction" {
   expect followed("O my God", 1, [`{All} O {x} my {y} God`, "O my God"]) == ["0:1:my", "0:1:my"]
 }
 
+test "a colon that's typed or deleted a key at a time leaves a correction on its own word" {
+  text = "all all all\nall"
+  (word, (at, keys)) = (each(0..4), each((3, " :"), (4, ": "), (7, " :"), (8, ": "), (11, " :")))
+  var lyrics = flipped(text, word)
+  lyrics.type_keys(at, keys)
+  expect lyrics.syllables().map(it => lyrics.is_corrected(it)) == [0, 1, 2, 3].map(it => it == word)
+  lyrics.delete_keys(at, keys.size, each(true, false))
+  expect lyrics.scanned() == flipped(text, word).scanned()
+}
+
 data Saved { lyrics: Lyrics }
 Saved is Json { is_saved = true }
 

@@ -31,6 +31,9 @@ pub view WordsPanel() {
         </li>
         <li>"A verse with an odd line ends in a group of three, whose first line dips at a †."</li>
         <li>"To choose for yourself, end a first half with * and a dipping line with † or +."</li>
+        <li>
+          "A colon that stands alone is read as a *, as in the Prayer Book’s “my shepherd : therefore”. It needs a space before it, and a space or the row’s end after it. It always parts the line, so one that’s meant as punctuation should touch its word."
+        </li>
         <li>"Punctuation after a sign is printed before it, unless it touches the next word."</li>
         <li>
           "Digits that start a line are its verse number, and aren’t sung, even in “40 years long”. Any other digit, or an &, is flagged until you spell it out or remove it."
