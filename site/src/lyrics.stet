@@ -33,6 +33,8 @@ pub Lyrics is Json {
     claim never panics
     claim terminates
 
+    claim result.text == old.text and identical(result.divisions, old.divisions)
+
     moved = renumbering.across_colons(old.text)
     Lyrics {
       text: old.text,
@@ -68,6 +70,8 @@ pub LyricsV2 is Json {
   fn upgrade(take old: LyricsV1) -> LyricsV2 {
     claim never panics
     claim terminates
+
+    claim result.text == old.text and identical(result.divisions, old.divisions)
 
     moved = renumbering.by_old_spot(old.text)
     LyricsV2 {

@@ -60,12 +60,35 @@ fn add_spaced(edit text: Text, stretch: Str) {
   text.add(tidy)
 }
 
+spec fn is_lone_colon(row: [u8], at: Int, may_open: Bool) -> Bool {
+  row.get(at) == ':'
+    and (if at == 0 { may_open } else { row.get(at - 1) == ' ' })
+    and (at == row.size - 1 or row.get(at + 1) == ' ')
+}
+
 // Takes a row with single spaces. Any at its start have been trimmed, so `may_open` says whether a
 // colon there had one before it.
 fn with_colons_as_signs(row: Str, may_open: Bool) -> Text {
+  claim letters_of(result) == letters_of(row)
+
+  // Each colon that stands alone becomes a "*", and nothing else changes.
+  claim result.size == row.size
+  claim every at in 0..row.size {
+    result[at] == if is_lone_colon(row, at, may_open) { '*' } else { row[at] }
+  }
+
   var signed = "", is_after_space = may_open
   for c in row.chars {
+    invariant letters_of(signed) + letters_of(_rest) == letters_of(row)
+    invariant signed.size <= row.size and _rest == row.bytes[signed.size..]
+    invariant is_after_space
+      == if signed.is_empty() { may_open } else { row[signed.size - 1] == ' ' }
+    invariant every at in 0..signed.size {
+      signed[at] == if is_lone_colon(row, at, may_open) { '*' } else { row[at] }
+    }
+
     is_alone = c == ':' and is_after_space and (row.get(signed.size + 1) else ' ') == ' '
+    proof letters.of_pushed(signed, if is_alone { '*' } else { c })
     signed.push_char(if is_alone { '*' } else { c })
     is_after_space = c == ' '
   }

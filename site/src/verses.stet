@@ -37,13 +37,22 @@ pub spec fn letters_in(words: [Word]) -> [Int] {
   words.flat_map(word => word.letters.flat_map(letter => letters_of(letter)))
 }
 
+spec fn is_seen(code: Int) -> Bool { code != 0xad and code != 0x2060 }
+
 // Pasted text may have soft hyphens and word joiners, which can't be seen and would part a word.
 pub fn without_hints(text: Str) -> Text {
   claim letters_of(result) == letters_of(text)
 
+  // Nothing else is rewritten, so a colon or a sign stays just as it was typed.
+  claim utf8_chars(result) == utf8_chars(text).filter(is_seen)
+
   var plain = ""
   for c in text.chars {
     invariant letters_of(plain) + letters_of(_rest) == letters_of(text)
+    invariant utf8_chars(plain) + utf8_chars(_rest).filter(is_seen)
+      == utf8_chars(text).filter(is_seen)
+
+    proof utf8_push(plain, Int(c))
 
     if c is not '\u{ad}' | '\u{2060}' { push(edit plain, c) }
   }
