@@ -393,3 +393,23 @@ test "tunes, corrections and undo agree with a plain model" {
 
   expect_as_modeled(steps)
 }
+
+const box = "Words of the psalm"
+
+test "Ctrl+Z in a field, after the Undo button, doesn't bring deleted words back twice" {
+  set_time_limit(120s)
+  tab = open_tab("/")
+  words = tab.value(box)
+  tab.press_in(box, "control+end")
+  tab.press(each("shift+home", "control+a"))
+  tab.press("backspace")
+  expect tab.count(css(".line")) < 14
+  tab.click("Undo")
+  for field in [box, "Title"] {
+    tab.press_in(field, "control+z")
+    expect tab.value(box) == words and tab.count(css(".line")) == 14
+  }
+
+  tab.reload()
+  expect tab.value(box) == words and tab.count(css(".line")) == 14
+}
