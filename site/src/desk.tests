@@ -413,3 +413,41 @@ test "Ctrl+Z in a field, after the Undo button, doesn't bring deleted words back
   tab.reload()
   expect tab.value(box) == words and tab.count(css(".line")) == 14
 }
+
+// All that typing and clicking can change.
+fn work_shown(tab: BrowserTab) -> (Text, Text, List<Text>) {
+  tab.click("Words")
+  (heading(tab), tab.value(box), corrected(tab))
+}
+
+// Gives the focus to a field, whichever panel it's in.
+fn go_to(tab: BrowserTab, field: Str) {
+  tab.click(if field == "Name of the tune" { "Shape the tune" } else { "Words" })
+  tab.focus(field)
+}
+
+test "by any key in any field, or by button, Undo and Redo go through just the work that she had" {
+  set_time_limit(240s)
+  field = each(box, "Title", "Name of the tune")
+  tab = open_with("with me, with me")
+  tab.reload()
+  var had = [work_shown(tab)].list()
+  for (edited, key) in [(box, "backspace"), ("Title", "a"), (box, "y"), ("Name of the tune", "b")] {
+    click_syllable(tab, 0, had.size % 3)
+    had.push(work_shown(tab))
+    go_to(tab, edited)
+    tab.press("control+end")
+    tab.press(key)
+    had.push(work_shown(tab))
+  }
+
+  var at = had.size - 1
+  back = ["Undo", "control+z", "control+z", "Undo", "control+z"].list()
+  forward = ["control+shift+z", "Redo", "control+y", "Redo", "control+shift+z"].list()
+  for way in back + forward[..3] + back + back + forward + forward {
+    go_to(tab, field)
+    if way.starts_with("control") { tab.press(way) } else if tab.is_enabled(way) { tab.click(way) }
+    at = (at + if back.has(way) { -1 } else { 1 }).clamp(0, had.size - 1)
+    expect (way, work_shown(tab)) == (way, had[at])
+  }
+}
