@@ -1,5 +1,4 @@
 import widgets/dialog
-import widgets/shortcuts { Command }
 import widgets/tabs
 import widgets/tooltips
 import ./correcting { CorrectionCount, DivisionDialog }
@@ -11,6 +10,7 @@ import ./sheet_tools { SheetTools }
 import ./top_bar { TopBar }
 import ./tune_editor { TuneEditor }
 import ./tune_list { TuneList }
+import ./undoing
 import ./words_panel { WordsPanel }
 import ./sheet_line
 
@@ -25,7 +25,7 @@ claim never uses Psalter.set_lyrics except [
   CorrectionCount,
 ]
 
-claim never uses Psalter.restore except [press, top_bar.HistoryButtons]
+claim never uses Psalter.restore except [undoing.retrace, top_bar.HistoryButtons]
 claim never uses Psalter.remove except [top_bar.delete_psalm]
 
 // Nothing else is saved, and no control can start the psalter afresh.
@@ -50,18 +50,10 @@ table Panel | label: Str {
   shape     | "Shape the tune"
 }
 
-type Shortcut = undo | redo
-
-const commands = [
-  Command { id: Shortcut.undo, label: "Undo", keys: "mod+z" },
-  Command { id: Shortcut.redo, label: "Redo", keys: "mod+shift+z" },
-]
-
 var panel = Panel.words
-var listener = shortcuts.Listener()
 
 view Page() {
-  <div class="app" on.keydown={press(event)}>
+  <div class="app" on.keydown={undoing.press(event)} on.beforeinput={undoing.intercept(event)}>
     <TopBar on.new_psalm={start_psalm()}/>
     <Side/>
     <main class="lectern" key={desk.open_id}><SheetTools/><Sheet/><CorrectionCount/></main>
@@ -70,13 +62,6 @@ view Page() {
     <dialog.ConfirmDialog/>
     <tooltips.Tooltips/>
   </div>
-}
-
-fn press(event: KeyEvent) {
-  match @listener.press(event, commands) else return {
-    :undo => desk.step_back()
-    :redo => desk.step_forward()
-  }
 }
 
 fn start_psalm() {

@@ -56,8 +56,9 @@ pub fn retitle(title: Str) {
   save_open((it, id) => it.retitle(id, title))
 }
 
-pub fn retype(text: Str) {
+pub fn retype(text: Str, event: TextEvent) {
   change_lyrics(:words, it => it.retype(verses.without_hints(text)))
+  @after_cursor = text.size - text.first_bytes(event.selection?.1 else text.size).size
 }
 
 pub fn flip_stress(syllable: Syllable) { change_lyrics(none, it => it.flip_stress(syllable)) }
@@ -91,7 +92,10 @@ fn change_lyrics(burst: Burst?, make_change: fn(edit Lyrics)) {
   save_open((it, id) => it.set_lyrics(id, changed))
 }
 
-fn restore(earlier: Psalm) { save_open((it, id) => it.restore(id, earlier)) }
+fn restore(earlier: Version) {
+  save_open((it, id) => it.restore(id, earlier.psalm))
+  @after_cursor = earlier.after_cursor
+}
 
 // A change is worked out from the psalm that's shown, so it would erase any newer work that this
 // tab hasn't heard of. In that case it's dropped, and the newer psalm is shown.
@@ -104,7 +108,13 @@ fn save_open(make_change: pure fn(edit Psalter, Int)) {
 type Burst = title | words | tune_name | pitch(Head)
 const burst_gap = 1.5s
 
-var history = undo.History<Psalm>.new(max_steps: 200)
+// `after_cursor` is how many bytes of the words came after the last edit to them.
+data Version { psalm: Psalm, after_cursor: Size }
+
+var after_cursor: Size = 0
+live version = Version { psalm: @psalm, after_cursor: @after_cursor }
+
+var history = undo.History<Version>.new(max_steps: 200)
 var last_change: (Burst, Moment)? = none
 pub live can_undo = @history.can_undo()
 pub live can_redo = @history.can_redo()
@@ -112,7 +122,7 @@ pub live can_redo = @history.can_redo()
 fn remember(burst: Burst?) {
   now = Clock.now()
   goes_on = @last_change is some((kind, at)) and burst == kind and now - at < burst_gap
-  if not goes_on { @history.record(@psalm) }
+  if not goes_on { @history.record(@version) }
   @last_change = burst.map(kind => (kind, now))
 }
 
@@ -121,14 +131,18 @@ fn forget_history() {
   @last_change = none
 }
 
-pub fn step_back() {
-  var restored = copy @psalm
+// These two return the `after_cursor` of the step that's undone or redone.
+pub fn step_back() -> ignorable Size {
+  var restored = copy @version
+  undone = @after_cursor
   if @history.undo(edit restored) { restore(restored) }
   @last_change = none
+  undone
 }
 
-pub fn step_forward() {
-  var restored = copy @psalm
+pub fn step_forward() -> ignorable Size {
+  var restored = copy @version
   if @history.redo(edit restored) { restore(restored) }
   @last_change = none
+  @after_cursor
 }

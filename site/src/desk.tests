@@ -451,3 +451,29 @@ test "by any key in any field, or by button, Undo and Redo go through just the w
     expect (way, work_shown(tab)) == (way, had[at])
   }
 }
+
+test "Ctrl+Z and Ctrl+Shift+Z leave the cursor by the words that changed, even in a refrain" {
+  set_time_limit(120s)
+  row = "his mercy’s for ever\n"
+  is_redone = each(false, true)
+  tab = open_with("")
+  tab.paste(box, "O {row}{row}{row}")
+  wait(2s)
+  for key in ["control+home", "down", "shift+down", "backspace", "control+end", "control+z"] {
+    tab.press(key)
+  }
+
+  if is_redone { tab.press("control+shift+z") }
+  tab.press("X")
+  expect tab.value(box) == if is_redone { "O {row}X{row}" } else { "O {row}{row}X{row}" }
+}
+
+test "Ctrl+Z in the title moves the cursor only if the title changes, and leaves the focus there" {
+  set_time_limit(120s)
+  tab = open_with("O praise him")
+  tab.press_in("Title", "home")
+  for key in ["right", "control+z", "X"] { tab.press(key) }
+  expect tab.value("Title") == "PXsalm 23" and tab.count(css(".line")) == 14
+  for key in ["end", "control+z", "Y"] { tab.press(key) }
+  expect tab.value("Title") == "PYsalm 23"
+}

@@ -11,7 +11,8 @@ pub view TuneEditor() {
   <div class="editor">
     <div class="naming">
       <label>
-        "Name of the tune" <input value={desk.tune.name} on.input={desk.rename_tune(value)}/>
+        "Name of the tune"
+        <input id="tune-name" value={desk.tune.name} on.input={desk.rename_tune(value)}/>
       </label>
       <label class="flat">
         <input

@@ -14,10 +14,11 @@ pub view WordsPanel() {
     <label class="text">
       "Words of the psalm"
       <textarea
+        id="words"
         spellcheck="false"
         placeholder="One half of a verse on each line"
         value={desk.psalm.lyrics.text}
-        on.input={desk.retype(value)}
+        on.input={desk.retype(value, event)}
       ></textarea>
     </label>
     <details>
