@@ -1,5 +1,7 @@
 import test_tabs { css, open_tab }
-import ./helpers { accented, click_syllable, corrected, lead_ins, open_with, stressed, turns }
+import ./helpers {
+  accented, click_syllable, corrected, lead_ins, open_with, open_with_pasted, stressed, turns,
+}
 
 with test_tabs
 
@@ -186,4 +188,19 @@ test "a line that wraps keeps its ending on one row" {
 test "random clicking and typing breaks nothing" {
   set_time_limit(120s)
   open_tab("/").run_random_steps(80)
+}
+
+test "a long word that ends a line is accented on its own stress" {
+  sanctuary = each("sanctuary", "sánctuary")
+  tab = open_with_pasted(
+    "O praise God in his {sanctuary} : I will keep thy testimonies.\nWho shall dwell in thy tabernacle? : deliver me from mine adversaries."
+  )
+  expect accented(tab).map(it => it.replace("á", "a")) == ["sanc", "tes", "tab", "ad"]
+  expect not stressed(tab).any(it => it is "ry" | "nies" | "cle" | "ries")
+  tab.click(css(".syllable", text: "mo"))
+  expect accented(tab)[1] == "mo"
+}
+
+test "a line that ends in small words still finds a stress among them" {
+  expect accented(open_with_pasted("Have mercy upon me : for I am weak.")) == ["on", "weak"]
 }

@@ -7,6 +7,13 @@ pub fn open_with(words: Str) -> BrowserTab {
   tab
 }
 
+// Typing a key at a time is slow, and she pastes these.
+pub fn open_with_pasted(words: Str) -> BrowserTab {
+  tab = open_with("")
+  tab.paste("Words of the psalm", words)
+  tab
+}
+
 pub fn click_syllable(tab: BrowserTab, line: Int, at: Int) {
   tab.click(css("#syllable-{line}-{at}"))
 }

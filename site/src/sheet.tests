@@ -1,5 +1,5 @@
 import test_tabs { BrowserTab, css, wait }
-import ./helpers { accented, click_syllable, corrected, open_with }
+import ./helpers { accented, click_syllable, corrected, open_with, open_with_pasted }
 
 with test_tabs
 
@@ -252,13 +252,6 @@ const venite = """
 
 fn with_colon(tab: BrowserTab) -> List<Text> {
   tab.texts(css(".line .text")).filter(it => it.has(':'))
-}
-
-// Typing a key at a time is slow, and she pastes these.
-fn open_with_pasted(words: Str) -> BrowserTab {
-  tab = open_with("")
-  tab.paste("Words of the psalm", words)
-  tab
 }
 
 test "the Prayer Book's colon is shown and printed as a *, and stays in the box of words" {
