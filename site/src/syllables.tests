@@ -123,3 +123,12 @@ test "a grave accent on any e, of any word of the lexicon, keeps it from the vow
     }
   }
 }
+
+test "a longer word has just its own stresses, wherever it stands among small ones" {
+  set_time_limit(120s)
+  (before, after) = (each("", "to the ", "Lord "), each("", " me", " of it", " Lord"))
+  for entry in lexicon_text.utf8_lossy().words().list().filter(it => it.has('-')) {
+    word = entry.lower_ascii().replace("-", "")
+    expect scanned("{before}{word}{after}").words().list().has(entry)
+  }
+}

@@ -23,6 +23,12 @@ const light_words = word_set(
 const holy_names = word_set("god lord christ god's lord's")
 
 pub fn stresses(steps: [Step]) -> List<Bool> {
+  // A longer word keeps its own stresses, and gains none, wherever it stands in the line.
+  claim result.size == steps.size
+  claim every at, step in steps {
+    if step.word.is_empty() { result[at] == step.is_stressed }
+  }
+
   var found = steps.map(step => step.is_stressed and not is_small(step.word))
   soften_clashes(edit found, steps)
   firm_ending(edit found, steps)
