@@ -36,12 +36,20 @@ pub fn stresses(steps: [Step]) -> List<Bool> {
   found
 }
 
+spec fn leaves_longer_words(before: [Bool], after: [Bool], steps: [Step]) -> Bool {
+  every at, step in steps {
+    if step.word.is_empty() { after.get(at) == before.get(at) }
+  }
+}
+
 fn is_small(word: Str) -> Bool {
   never_stressed.has(word) or prepositions.has(word) or objects.has(word) or light_words.has(word)
 }
 
 // A word gives way between two stresses, as "still" does in "beside the still waters".
 fn soften_clashes(edit found: [Bool], steps: [Step]) {
+  claim leaves_longer_words(old found, found, steps)
+
   for at in reverse 1..max(steps.size - 1, 1) {
     step = steps[at]
     if step.word.is_empty() or step.is_before_pause or holy_names.has(step.word) { continue }
@@ -49,9 +57,12 @@ fn soften_clashes(edit found: [Bool], steps: [Step]) {
   }
 }
 
-// A line seldom trails off in more than two weak syllables.
+// A line seldom trails off in more than two weak syllables, unless a long word ends it.
 fn firm_ending(edit found: [Bool], steps: [Step]) {
+  claim leaves_longer_words(old found, found, steps)
+
   last = steps.last() else return
+  if last.word.is_empty() { return }
   end = steps.size - 1
   weak_run = end - (found.find_last_where(is_stressed => is_stressed) else -3)
   if light_words.has(last.word) and weak_run >= 2 {
@@ -64,6 +75,8 @@ fn firm_ending(edit found: [Bool], steps: [Step]) {
 
 // A light word is stressed in the middle of three weak syllables, as in "for THOU art with me".
 fn fill_gaps(edit found: [Bool], steps: [Step]) {
+  claim leaves_longer_words(old found, found, steps)
+
   for at in reverse 1..max(steps.size - 2, 1) {
     if light_words.has(steps[at].word) and not found[at - 1..at + 2].has(true) { found[at] = true }
   }
