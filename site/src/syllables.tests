@@ -132,3 +132,24 @@ test "a longer word has just its own stresses, wherever it stands among small on
     expect scanned("{before}{word}{after}").words().list().has(entry)
   }
 }
+
+fn stresses_of(text: Str) -> List<Bool> {
+  of_line(verses.lines(text)[0], 0, Map()).map(it => it.seems_stressed)
+}
+
+test "hyphens between any word's syllables change no syllable or stress of its line" {
+  set_time_limit(120s)
+  (before, after, hyphen) = each(
+    ("", "", "-"),
+    ("Lord, still ", " still he is", "\u{2010}"),
+    ("of the ", " to me", "\u{2011}"),
+  )
+  for stem in lexicon_text.utf8_lossy().lower_ascii().replace("-", "").words() {
+    for ending in ["", "s", "èd", "ing", "’s"] {
+      word = "{stem}{ending}"
+      parts = of_line(verses.lines(word)[0], 0, Map()).map(it => it.text).join(hyphen)
+      expect (parts, stresses_of("{before}{parts}{after}"))
+        == (parts, stresses_of("{before}{word}{after}"))
+    }
+  }
+}
