@@ -2,7 +2,7 @@
 import json { Json }
 import unicode
 import ./english/rhythm { Step }
-import ./english/words
+import ./english/words { Beat }
 import ./verses { Line, Word }
 
 // Which word of which line, both counted from 0.
@@ -56,12 +56,14 @@ pub fn of_line(line: Line, line_index: Int, divisions: Divisions) -> List<Syllab
   claim every syllable in result { syllable.spot.line == line_index }
 
   var syllables = List<Syllable>(), steps = List<Step>()
+  as_parts = stresses_as_parts(line.words, divisions)
   for index, word in line.words {
     invariant spell(syllables, line.words[..index])
 
     key = word.key()
-    found = of_word(word, Spot { line: line_index, word: index }, divisions.get(key))
-    is_in_doubt = found.size == 1 and not has_mark(key, acute)
+    found =
+      of_word(word, Spot { line: line_index, word: index }, divisions.get(key), as_parts[index])
+    is_in_doubt = found.size == 1 and as_parts[index] is none and not has_mark(key, acute)
     for syllable in found {
       steps.push(Step {
         word: if is_in_doubt { key } else { "" },
@@ -77,7 +79,41 @@ pub fn of_line(line: Line, line_index: Int, divisions: Divisions) -> List<Syllab
   syllables
 }
 
-fn of_word(word: Word, spot: Spot, division: read List<Int>?) -> List<Syllable> {
+// A word may be typed in as many hyphenated parts as it has syllables. This gives the stress of
+// each such part, and none for the line's other words.
+fn stresses_as_parts(typed: [Word], divisions: Divisions) -> List<Bool?> {
+  var found = List<Bool?>(), letters = List<Text>()
+  for at, word in typed {
+    letters.append(word.letters)
+    if at < typed.size - 1 and beside_hyphen(word.after) is some(apostrophe) {
+      if not apostrophe.is_empty() { letters.push(apostrophe) }
+    } else {
+      whole = Word { before: "", letters: replace(edit letters, []) }
+      found.append(stresses_of_parts(typed[found.size..at + 1], whole, divisions))
+    }
+  }
+
+  found
+}
+
+fn stresses_of_parts(parts: [Word], whole: Word, divisions: Divisions) -> List<Bool?> {
+  if parts.size == 1 { return [none] }
+  key = whole.key()
+  sung = of_word(whole, Spot { line: 0, word: 0 }, divisions.get(key), none)
+  if sung.size != parts.size { return List.filled(parts.size, none) }
+  if has_mark(key, acute) { return parts.map(part => some(has_mark(part.key(), acute))) }
+  sung.map(it => some(it.seems_stressed))
+}
+
+// If two words are joined by a hyphen, this gives any apostrophe that's with it, as in "prince-'s".
+fn beside_hyphen(gap: Str) -> Text? {
+  hyphen = try ["-", "\u{2010}", "\u{2011}"].first_where(it => gap.count(it) == 1)
+  rest = gap.replace(hyphen, "")
+  if rest is "" | "'" | "’" { rest } else { none }
+}
+
+// `as_part` is its stress, if it's one syllable of a hyphenated word.
+fn of_word(word: Word, spot: Spot, division: read List<Int>?, as_part: Bool?) -> List<Syllable> {
   claim result.first()?.from == 0 and result.last()?.to == word.letters.size
   claim every i in 1..result.size { result[i].from == result[i - 1].to }
   claim every it in result {
@@ -88,7 +124,11 @@ fn of_word(word: Word, spot: Spot, division: read List<Int>?) -> List<Syllable> 
   }
 
   spelling = word.letters.map(letter => plain_letter(letter))
-  beats = words.beats(spelling)
+  beats: List<Beat> = if as_part is some(is_stressed) {
+    [Beat { start: 0, is_stressed }]
+  } else {
+    words.beats(spelling)
+  }
 
   // A typed acute accent marks the stress, as it does in many psalters.
   var stressed = positions(word.letters.size).filter(at => has_mark(word.letters[at], acute))

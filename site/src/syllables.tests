@@ -153,3 +153,18 @@ test "hyphens between any word's syllables change no syllable or stress of its l
     }
   }
 }
+
+test "other hyphenated words, and words that a dash joins, are estimated a part at a time" {
+  expect scanned("our dwelling-place") == "our DWELL-ing PLACE"
+  expect scanned("loving-kindness") == "LOV-ing KIND-ness"
+    and scanned("sal-vation") == "SAL VA-tion"
+  expect scanned("shep-her-d") == "SHEP her D"
+  expect scanned("shep{each(" - ", "- ", "–", "--", ",-")}herd") == "SHEP HERD"
+}
+
+test "her accents and divisions win in a hyphenated word" {
+  expect scanned("shep-hérd, sál-va-tión") == "shep HÉRD SÁL va TIÓN"
+  divisions: Divisions =
+    Map.of([("tion", [0, 2].list()), ("glorious", [0, 3].list())].list(), it => (Text(it.0), it.1))
+  expect scanned("sal-va-tion, glo-rious", divisions: divisions) == "sal VA ti-on GLO rious"
+}
