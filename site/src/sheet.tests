@@ -341,3 +341,17 @@ test "the help explains the colon, and its limit" {
     expect tab.has_text(css(".words-panel details"), words)
   }
 }
+
+test "a colon straight after a direction is shown, and parts nothing" {
+  space = each("", " ")
+  tab = open_with_pasted("Arise, O Lord{space}\{Selah}: for thou art my help\nand my salvation")
+  expect parts(tab) == "first second" and accented(tab) == ["help", "va"]
+  expect tab.texts(css(".first_half :is(.text, .sign)")).join(" ")
+    == "A rise, O Lord Selah : for thou art my help *"
+}
+
+test "a colon with a space of its own parts the line after a direction" {
+  tab = open_with_pasted(`The Lord is King {Selah} : let the earth rejoice.`)
+  expect parts(tab) == "first second" and accented(tab) == ["King", "joice"]
+  expect with_colon(tab).is_empty() and tab.texts(css(".direction")) == ["Selah"]
+}
