@@ -26,28 +26,56 @@ pub type Lyrics {
 }
 
 pub Lyrics is Json {
-  version = 3
+  version = 4
 
-  fn upgrade(take old: LyricsV2) -> Lyrics {
+  fn upgrade(take old: LyricsV3) -> Lyrics {
     // Otherwise one old psalm could keep them all from opening.
     claim never panics
     claim terminates
 
     claim result.text == old.text and identical(result.divisions, old.divisions)
 
-    moved = renumbering.across_colons(old.text)
+    moved = renumbering.from_version_3(old.text)
     Lyrics {
       text: old.text,
       divisions: old.divisions,
       corrections: moved_corrections(old.corrections, moved),
       waiting: moved_waiting(old.waiting, moved),
-      checkpoint: old.checkpoint.map(it => it.across_colons()),
+      checkpoint: old.checkpoint.map(it => it.moved(renumbering.from_version_3(it.text))),
     }
   }
 }
 
-fn Checkpoint.across_colons(self) -> Checkpoint {
-  moved = renumbering.across_colons(@text)
+// Lyrics as they were saved while a colon straight after a direction parted its line.
+data LyricsV3 {
+  text: Text = "",
+  divisions: Divisions = Map(),
+  corrections: List<Correction> = [],
+  waiting: List<Waiting> = [],
+  checkpoint: Checkpoint? = none,
+}
+
+pub LyricsV3 is Json {
+  version = 3
+
+  fn upgrade(take old: LyricsV2) -> LyricsV3 {
+    claim never panics
+    claim terminates
+
+    claim result.text == old.text and identical(result.divisions, old.divisions)
+
+    moved = renumbering.across_colons(old.text)
+    LyricsV3 {
+      text: old.text,
+      divisions: old.divisions,
+      corrections: moved_corrections(old.corrections, moved),
+      waiting: moved_waiting(old.waiting, moved),
+      checkpoint: old.checkpoint.map(it => it.moved(renumbering.across_colons(it.text))),
+    }
+  }
+}
+
+fn Checkpoint.moved(self, moved: Map<Spot, Moved>) -> Checkpoint {
   Checkpoint {
     text: @text,
     corrections: moved_corrections(@corrections, moved),

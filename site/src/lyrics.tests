@@ -392,7 +392,7 @@ test "an earlier psalm keeps its divisions, and a correction that's hidden in a 
 
 // Opens these lyrics as if they'd been saved while a colon was punctuation, with one for each ";".
 fn reopened_with_colons(lyrics: Lyrics) -> Lyrics {
-  saved = json.encode(Saved { lyrics }).replace(`"stet_version":3`, `"stet_version":2`)
+  saved = json.encode(Saved { lyrics }).replace(`"stet_version":4`, `"stet_version":2`)
   json.decode_saved<Saved>(saved.replace(";", ":")).lyrics
 }
 
@@ -439,4 +439,37 @@ test "a direction that was half typed before colons were signs can be finished" 
   expect lyrics.corrected() == "2:2:my"
   lyrics.retype(`{All :} O God : thou art my God`)
   expect lyrics.corrected() == "1:2:my"
+}
+
+// Opens these lyrics as if version 3 had saved them without their tabs, each of which stands for a
+// space that it read where none was typed.
+fn reopened_from_version_3(lyrics: Lyrics) -> Lyrics {
+  saved = json.encode(Saved { lyrics }).replace(`"stet_version":4`, `"stet_version":3`)
+  json.decode_saved<Saved>(saved.replace("\\t", "")).lyrics
+}
+
+test "in any short row that version 3 saved, each word keeps its own correction" {
+  set_time_limit(120s)
+  keys: List<Str> = ["word", " ", ":", "R. ", "1", "\{x}\t", "\n}"]
+  for size in 1..=5 {
+    for code in 0..keys.size.pow(size) {
+      picks = List.filled_by(size, at => keys[code / keys.size.pow(at) % keys.size])
+      row = List.filled_by(size, at => picks[at].replace("word", names[at])).join("")
+      var earlier = Lyrics("{row} and\nend")
+      for at, it in earlier.syllables() {
+        earlier.corrections.push(Correction {
+          spot: it.spot,
+          letter: it.vowel,
+          is_stressed: at % 2 == 0,
+        })
+      }
+
+      lyrics = reopened_from_version_3(earlier)
+      expect lyrics.text == earlier.text.replace("\t", "")
+      expect lyrics.syllables().size == earlier.corrections.size
+      for at, it in lyrics.syllables() {
+        expect (row, lyrics.is_corrected(it), lyrics.is_stressed(it)) == (row, true, at % 2 == 0)
+      }
+    }
+  }
 }

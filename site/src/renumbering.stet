@@ -39,13 +39,31 @@ pub fn by_old_spot(text: Str) -> Map<Spot, Moved> {
 
 // Before a colon could part a line, the same words were sung in the same order, on fewer lines.
 pub fn across_colons(text: Str) -> Map<Spot, Moved> {
+  between(with_plain_colons(text), as_in_version_3(text))
+}
+
+pub fn from_version_3(text: Str) -> Map<Spot, Moved> { between(as_in_version_3(text), text) }
+
+fn between(earlier_text: Str, later_text: Str) -> Map<Spot, Moved> {
   var moved = Map<Spot, Moved>()
-  earlier = spots(with_plain_colons(text))
-  for at, spot in spots(text) {
+  earlier = spots(earlier_text)
+  for at, spot in spots(later_text) {
     if earlier.get(at) is some(was) { moved[was] = Moved { spot, dropped: 0 } }
   }
 
   moved
+}
+
+// In version 3, a direction counted as a space before a colon too.
+fn as_in_version_3(text: Str) -> Text {
+  var spaced = "", is_in_braces = false
+  for c in text.chars {
+    spaced.push_char(c)
+    if c == '}' and is_in_braces { spaced.push(' ') }
+    is_in_braces = c == '{' or (is_in_braces and c is not '}' | '\n')
+  }
+
+  spaced
 }
 
 // A semicolon is read as every colon used to be.

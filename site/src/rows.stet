@@ -1,4 +1,5 @@
 // Parts a typed row into its directions, the cues at its ends, and the body that's read as words.
+import unicode
 import ./letters { letters_of }
 import ./verses { Word, with_single_spaces }
 
@@ -27,36 +28,40 @@ pub fn read(typed: Str) -> Row {
     or (is_cue(result.closing) and (result.body.is_empty() or result.body.ends_with(" ")))
 
   (text, directions) = cut_directions(typed)
-  signed = with_colons_as_signs(text, not typed.starts_with(":"))
-  (opening, body, closing) = cut_cues(signed)
+  (opening, body, closing) = cut_cues(text)
   Row { opening, body, closing, directions }
 }
 
-// Gives the row with single spaces, and with each direction taken for a space.
+// Gives the row with single spaces and a "*" for each lone colon, and without its directions.
 fn cut_directions(typed: Str) -> (Text, List<Direction>) {
   claim letters_of(result.0) == letters_outside(typed)
 
-  var text = "", directions = List<Direction>(), rest = typed
+  var text = "", directions = List<Direction>(), rest = typed, is_after_word = false
   loop {
     invariant letters_of(text) + letters_outside(rest) == letters_outside(typed)
 
     (before, some(opened)) = rest.cut('{') else break
     (inside, some(after)) = opened.cut('}') else break
-    add_spaced(edit text, before)
+    add_spaced(edit text, before, is_after_word)
+    if before.chars.last() is some(c) { is_after_word = unicode.is_letter(c) or c.is_digit() }
     directions.push(Direction { text: with_single_spaces(inside), at: text.size })
     rest = after
   }
 
-  add_spaced(edit text, rest)
+  add_spaced(edit text, rest, is_after_word)
   (text, directions)
 }
 
-fn add_spaced(edit text: Text, stretch: Str) {
+// Takes what's between two directions. A direction counts as a space, but not to a colon straight
+// after it, which is punctuation, and still touches any word that the direction does.
+fn add_spaced(edit text: Text, stretch: Str, is_after_word: Bool) {
   claim letters_of(text) == letters_of(old text) + letters_of(stretch)
 
-  tidy = with_single_spaces(stretch)
+  opens_with_colon = stretch.starts_with(":")
+  tidy = with_colons_as_signs(with_single_spaces(stretch), not opens_with_colon)
+  touches = opens_with_colon and is_after_word
   proof letters.of_pushed(text, ' ')
-  if not text.is_empty() and not tidy.is_empty() { text.push(' ') }
+  if not text.is_empty() and not tidy.is_empty() and not touches { text.push(' ') }
   text.add(tidy)
 }
 
@@ -66,7 +71,7 @@ spec fn is_lone_colon(row: [u8], at: Int, may_open: Bool) -> Bool {
     and (at == row.size - 1 or row.get(at + 1) == ' ')
 }
 
-// Takes a row with single spaces. Any at its start have been trimmed, so `may_open` says whether a
+// Takes words with single spaces. Any at its start have been trimmed, so `may_open` says whether a
 // colon there had one before it.
 fn with_colons_as_signs(row: Str, may_open: Bool) -> Text {
   claim letters_of(result) == letters_of(row)

@@ -38,8 +38,10 @@ test "a colon that touches anything, or is its row's first character, is punctua
   expect lines("1: a *: b :† c").map(typed) == [": a:", "b :", "c"]
 }
 
-test "a direction beside a colon is a space, and a colon inside one is plain text" {
-  expect lines(`{x}: a{x}:{y}b {c : d} e: {x} f`) == lines("* a * b e: f")
+test "a colon straight after a direction is punctuation, and one inside it is plain text" {
+  expect lines(`{x}: a{x}:{y}b {c : d} e: {x} f {x}: g`).map(typed) == [": a: b e: f : g"]
+  expect lines(`{x} : a{x} :{y}b :{x}{y} c`) == lines("* a * b * c")
+  expect signs(`R.{All}: a`) == "a"
   expect rows.read(`{Cantor : softly} a`).directions.map(it => it.text) == ["Cantor : softly"]
   expect signs(`{a : b`) == "a*/b"
 }
@@ -49,7 +51,10 @@ fn retyped_by_hand(keys: [Str]) -> Text {
   is_space = List.filled_by(keys.size, at => keys[at] == " " or keys[at].starts_with("\{"))
   var row = ""
   for at, key in keys {
-    is_alone = at > 0 and is_space[at - 1] and (at == keys.size - 1 or is_space[at + 1])
+    // Directions don't part a colon from its word.
+    touched = keys[..at].last_where(it => not it.starts_with("\{")) else ""
+    if key == ":" and touched is "a" | "1" { row = row.cut_last_text(touched).0 + touched }
+    is_alone = at > 0 and keys[at - 1] == " " and (at == keys.size - 1 or is_space[at + 1])
     row.add(if key != ":" { key } else if is_alone { "*" } else { ";" })
   }
 
