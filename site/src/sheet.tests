@@ -355,3 +355,17 @@ test "a colon with a space of its own parts the line after a direction" {
   expect parts(tab) == "first second" and accented(tab) == ["King", "joice"]
   expect with_colon(tab).is_empty() and tab.texts(css(".direction")) == ["Selah"]
 }
+
+const lectionary = """
+  1b be glad : and sing unto the Lord.
+  2a Serve the Lord with gladness : and come before his presence with a song.
+  3A fire goeth before him : and burneth up his enemies.
+  """
+
+test "a verse number's letter is shown with it, and isn't sung" {
+  tab = open_with_pasted(lectionary)
+  expect parts(tab) == "first second first second first second"
+  expect tab.texts(css(".first_half .verse-number")) == ["1b", "2a", "3"]
+  expect tab.texts(css(".first_half [id$='-0'] .letters")) == ["be", "Serve", "A"]
+  expect not tab.has_text(css("main"), "Spell out") and tab.count(css(".flag-count")) == 0
+}
