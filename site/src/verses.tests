@@ -289,3 +289,23 @@ test "every kind of space parts words" {
     expect with_single_spaces(row) == unicode.words(row).join(" ")
   }
 }
+
+test "in any short row, a letter is in the verse number just where the lectionary means it to be" {
+  set_time_limit(120s)
+  keys: List<Str> = ["1", "a", "e", "f", "A", " ", ".", ",", "*"]
+  for size in 1..=5 {
+    for code in 0..keys.size.pow(size) {
+      row = List.filled_by(size, at => keys[code / keys.size.pow(at) % keys.size]).join("").trim()
+      digits = row.bytes.skip(0, ascii_set("1"))
+      (letter, next) = (row.get(digits) else ' ', row.get(digits + 1) else ' ')
+      found = lines("x\ny\nz\n{row}\nv\nw")
+      if digits == 0 or letter is not 'a' | 'e' or next is not ' ' | '.' {
+        expect (row, found.all(it => it.number.bytes.all(byte => byte.is_digit()))) == (row, true)
+      } else {
+        plain = lines("x\ny\nz\n7.{row[min(digits + 2, row.size)..].replace(",", ";")}\nv\nw")
+        expect found.map(it => (it.number, it.part, typed(it).replace(",", ";")))
+          == plain.map(it => (it.number.replace("7", row[..digits + 1]), it.part, typed(it)))
+      }
+    }
+  }
+}
