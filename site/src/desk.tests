@@ -263,6 +263,21 @@ test "a psalm that was saved with colons opens parted at them, with its correcti
   }
 }
 
+// The page saved this while the letter of "2a" was sung, with "Serve" corrected.
+const saved_with_letters = `{"psalms":[[0,{"title":"Psalm 23","lyrics":{"stet_version":3,"text":"1b be glad : and sing unto the Lord.\n2a Serve the Lord with gladness : and come before his presence with a song.\n3A fire goeth before him : and burneth up his enemies.","divisions":{},"corrections":[{"spot":{"line":2,"word":1},"letter":1,"is_stressed":false}],"waiting":[]},"tune":{"name":"Tone VIII","first_half":{"reciting":7,"lead_ins":[],"accents":[{"note":{"pitch":8},"following":{"pitch":7}}]},"second_half":{"reciting":7,"lead_ins":[{"pitch":6},{"pitch":7}],"accents":[{"note":{"pitch":5},"following":{"pitch":4}}]},"has_b_flat":false}}]],"next_id":3,"spare_tunes":[]}`
+
+test "a psalm that was saved with its numbers' letters sung has its correction on the same word" {
+  set_time_limit(120s)
+  tab = open_blank_tab()
+  tab.store(:local, "psalter", saved_with_letters)
+  tab.visit("/")
+  for title in ["A", "B", "C"] {
+    expect tab.texts(css("#syllable-2-0.corrected")) == ["Serve"] and corrected(tab).size == 1
+    tab.type("Title", title)
+    tab.reload()
+  }
+}
+
 test "the page opens on damaged data, and works on when storage is full" {
   tab = open_tab("/")
   tab.store(:local, "psalter", `{"psalms":[],"next_id":0}`)

@@ -46,7 +46,8 @@ pub Lyrics is Json {
   }
 }
 
-// Lyrics as they were saved while a colon straight after a direction parted its line.
+// Lyrics as they were saved while a number's letter was sung, and a colon straight after a
+// direction parted its line.
 data LyricsV3 {
   text: Text = "",
   divisions: Divisions = Map(),

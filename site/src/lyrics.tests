@@ -473,3 +473,26 @@ test "in any short row that version 3 saved, each word keeps its own correction"
     }
   }
 }
+
+// An earlier version read the "b" of "1b" as a word, as this one does a "z".
+test "whichever version saved a number's letter as a word, the other words keep their corrections" {
+  row = each("1z ax ex", "1z. ax ; ex", "1z\nax", "1z * ax R.", `{ix} 1z ax`, "1z z ax", "R. 1z ax")
+  text = "{row}\n2z ox\nend"
+  for name in ["ax", "ox", "end"] {
+    first = corrected_earlier(text, name)
+    var later = Lyrics(text)
+    later.corrections = reopened(first).corrections
+    saved = json.encode(Saved { lyrics: later }).replace("z", "b")
+    for lyrics in [
+      reopened(LyricsV1 { ..first, text: text.replace("z", "b") }),
+      json.decode_saved<Saved>(saved.replace(`"stet_version":4`, `"stet_version":2`)).lyrics,
+      json.decode_saved<Saved>(saved.replace(`"stet_version":4`, `"stet_version":3`)).lyrics,
+    ] {
+      expect lyrics.syllables().size == lyrics.corrections.size
+      for it in lyrics.syllables() {
+        expect (row, lyrics.is_corrected(it), lyrics.is_stressed(it))
+          == (row, true, it.text == name)
+      }
+    }
+  }
+}

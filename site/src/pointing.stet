@@ -1,6 +1,5 @@
 // Pointing is the marking of a psalm for chanting. This file joins the words to the tune.
 import ./fitting { Role, Shape, Span }
-import ./letters { letters_of }
 import ./lyrics { Lyrics }
 import ./rows
 import ./syllables { Syllable }
@@ -21,7 +20,7 @@ pub fn speak(lyrics: Lyrics) -> List<Spoken> {
   // it.
   claim result.map(spoken => spoken.line) == verses.lines(lyrics.text)
   claim result.flat_map(spoken => verses.letters_in(spoken.line.words))
-    == lyrics.text.lines().flat_map(typed => letters_of(rows.read(typed).body))
+    == lyrics.text.lines().flat_map(typed => verses.sung_letters(rows.read(typed)))
   claim every index, spoken in result {
     every i, syllable in spoken.syllables {
       syllable.spot.line == index

@@ -13,7 +13,7 @@ data Placed { spot: Spot, word: Word }
 // then, since `across_colons` comes after it.
 pub fn by_old_spot(text: Str) -> Map<Spot, Moved> {
   var moved = Map<Spot, Moved>(), old_lines = List<List<Word>>()
-  plain = with_plain_colons(text)
+  plain = with_plain_colons(as_in_version_3(text))
   (reading, typed) = (verses.read(plain), plain.lines())
   for at, outline in reading.outlines {
     var earlier = List<Placed>()
@@ -39,40 +39,47 @@ pub fn by_old_spot(text: Str) -> Map<Spot, Moved> {
 
 // Before a colon could part a line, the same words were sung in the same order, on fewer lines.
 pub fn across_colons(text: Str) -> Map<Spot, Moved> {
-  between(with_plain_colons(text), as_in_version_3(text))
+  later = as_in_version_3(text)
+  between(with_plain_colons(later), later)
 }
 
 pub fn from_version_3(text: Str) -> Map<Spot, Moved> { between(as_in_version_3(text), text) }
 
+// A row's first word may have joined its verse number, so its words are counted from the end.
 fn between(earlier_text: Str, later_text: Str) -> Map<Spot, Moved> {
   var moved = Map<Spot, Moved>()
-  earlier = spots(earlier_text)
-  for at, spot in spots(later_text) {
-    if earlier.get(at) is some(was) { moved[was] = Moved { spot, dropped: 0 } }
+  earlier = spots_from_the_end(earlier_text)
+  for row, spots in spots_from_the_end(later_text) {
+    for at, spot in spots {
+      if earlier.get(row)?.get(at) is some(was) { moved[was] = Moved { spot, dropped: 0 } }
+    }
   }
 
   moved
 }
 
-// In version 3, a direction counted as a space before a colon too.
+// Gives a text whose words stand where these did in version 3. No letter was part of a number then,
+// as an "x" still isn't, and a direction counted as a space before a colon too.
 fn as_in_version_3(text: Str) -> Text {
-  var spaced = "", is_in_braces = false
+  var earlier = "", is_in_braces = false
   for c in text.chars {
-    spaced.push_char(c)
-    if c == '}' and is_in_braces { spaced.push(' ') }
+    earlier.push_char(if c is 'a'..='e' { 'x' } else { c })
+    if c == '}' and is_in_braces { earlier.push(' ') }
     is_in_braces = c == '{' or (is_in_braces and c is not '}' | '\n')
   }
 
-  spaced
+  earlier
 }
 
 // A semicolon is read as every colon used to be.
 fn with_plain_colons(text: Str) -> Text { text.replace(":", ";") }
 
-fn spots(text: Str) -> List<Spot> {
-  var found = List<Spot>()
-  for at, line in verses.lines(text) { found.append(placed(line.words, at).map(it => it.spot)) }
-  found
+fn spots_from_the_end(text: Str) -> List<List<Spot>> {
+  reading = verses.read(text)
+  reading.outlines.map(outline => {
+    words = outline.lines.flat_map(line => placed(reading.lines[line].words, line))
+    words.map(it => it.spot).reversed()
+  })
 }
 
 fn placed(words: [Word], line: Int) -> List<Placed> {

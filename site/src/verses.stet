@@ -71,9 +71,10 @@ pub data Reading { lines: List<Line>, outlines: List<Outline> }
 pub fn lines(text: Str) -> List<Line> { read(text).lines }
 
 pub fn read(text: Str) -> Reading {
-  // Every letter of a row's body is in a word, once and in order, and there are no others.
+  // Every letter of a row's body, past its number, is in a word, once and in order, and there are
+  // no others.
   claim result.lines.flat_map(line => letters_in(line.words))
-    == text.lines().flat_map(typed => letters_of(rows.read(typed).body))
+    == text.lines().flat_map(typed => sung_letters(rows.read(typed)))
 
   // Each row has its outline, and between them they have every line once, in order.
   claim result.outlines.map(it => it.row) == text.lines().map(typed => rows.read(typed))
@@ -87,13 +88,13 @@ pub fn read(text: Str) -> Reading {
   for at, typed in typed_rows {
     invariant found.flat_map(line => letters_in(line.words))
         + stanza.flat_map(draft => letters_in(draft.words))
-      == typed_rows[..at].flat_map(done => letters_of(rows.read(done).body))
+      == typed_rows[..at].flat_map(done => sung_letters(rows.read(done)))
 
     row = rows.read(typed)
     first = found.size + stanza.size
     if row.opening.is_empty() {
-      (digits, rest) = cut_number(row.body)
-      if not digits.is_empty() { number = digits }
+      (typed_number, rest) = cut_number(row.body)
+      if not typed_number.is_empty() { number = typed_number }
       stanza.append(read_row(rest, edit number))
     } else {
       // A response is a stanza of its own, and leaves any number for the verse after it.
@@ -196,11 +197,34 @@ fn push(edit text: Text, c: Char) {
   text.push_char(c)
 }
 
-// A verse's number isn't sung. It may be followed by a full stop, or run straight into a word.
-pub fn cut_number(row: Str) -> (Str, Str) {
-  claim letters_of(result.1) == letters_of(row)
+// A number takes a letter from a to e, if a space, a full stop or nothing comes after that.
+spec fn letters_past_number(row: [u8]) -> [Int] {
+  at = row.find_where(byte => not byte.is_digit()) else 0
+  if at > 0 and row[at] is 'a'..='e' and (at == row.size - 1 or row[at + 1] is ' ' | '.') {
+    letters_of(row[at + 1..])
+  } else {
+    letters_of(row)
+  }
+}
 
-  (digits, after) = unicode.split_prefix_where(row, c => c.is_digit())
+// A response has no verse number.
+pub spec fn sung_letters(row: rows.Row) -> [Int] {
+  if row.opening.is_empty() { letters_past_number(row.body) } else { letters_of(row.body) }
+}
+
+// A verse's number isn't sung. It may end in a letter, as in "1b". It may be followed by a full
+// stop, or run straight into a word.
+pub fn cut_number(row: Str) -> (Str, Str) {
+  claim letters_of(result.1) == letters_past_number(row)
+
+  size = row.bytes.find_where(byte => not byte.is_digit()) else row.size
+  (digits, after) = (row[..size], row[size..])
+  if size > 0 and after.bytes is ['a'..='e'] | ['a'..='e', ' ' | '.', ..] {
+    past = row[size + 1..]
+    proof letters.of_number(".")
+    return (row[..size + 1], past.strip_prefix(".") else past)
+  }
+
   rest = after.strip_prefix(".") else after
   spec number = row.bytes[..row.size - rest.size]
   prove row.bytes == number + rest.bytes
