@@ -1,5 +1,7 @@
 import test_tabs { css, role }
-import ./helpers { click_syllable, corrected, lead_ins, open_with, stressed }
+import ./helpers {
+  accented, click_syllable, corrected, lead_ins, open_with, open_with_pasted, stressed,
+}
 
 with test_tabs
 
@@ -38,4 +40,29 @@ test "a correction follows its word when a verse is typed above it" {
   click_syllable(tab, 0, 2)
   tab.type("Words of the psalm", "It is not so;\nand I shall not want.")
   expect tab.attribute(css(".corrected"), "id") == "syllable-1-3"
+}
+
+const box = "Words of the psalm"
+
+test "a verse that's pasted over another takes no correction, and Ctrl+Z brings it back" {
+  set_time_limit(120s)
+  tab = open_with_pasted("For thou art with me : thy rod and thy staff they comfort me.")
+  click_syllable(tab, 0, 4)
+  tab.press_in(box, "control+a")
+  tab.paste(box, "Have mercy upon me : for I am weak.")
+  expect corrected(tab).is_empty() and accented(tab) == ["on", "weak"]
+  tab.press("control+z")
+  expect tab.texts(css("#syllable-0-4.corrected.accent")) == ["me"] and corrected(tab).size == 1
+  tab.press("control+shift+z")
+  expect corrected(tab).is_empty() and accented(tab) == ["on", "weak"]
+}
+
+test "braces that are typed round a word leave the next word's correction" {
+  set_time_limit(120s)
+  tab = open_with_pasted(`Cantor Be thou my help : and I will thank thee {Selah}`)
+  click_syllable(tab, 0, 2)
+  tab.press_in(box, "control+home")
+  for key in ["\{"] + List.filled(6, "right") + ["}"] { tab.press(key) }
+  expect tab.texts(css(".direction")) == ["Cantor", "Selah"]
+  expect corrected(tab) == ["Be"] and stressed(tab)[0] == "Be"
 }
