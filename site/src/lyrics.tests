@@ -164,16 +164,19 @@ fn Gap.text(self) -> Text {
 
 fn written(words: [Typed]) -> Text { words.map(it => "{it.word}{it.gap}").join("") }
 
+// Selects `from..to`, and puts these words in its place.
+fn Lyrics.paste(edit self, from: Int, to: Int, words: Str) {
+  @retype("{@text[..from]}{words}{@text[to..]}")
+}
+
 fn Lyrics.type_keys(edit self, at: Int, keys: Str) {
-  for i in 0..keys.size {
-    @retype("{@text[..at + i]}{keys[i..i + 1]}{@text[at + i..]}")
-  }
+  for i in 0..keys.size { @paste(at + i, at + i, keys[i..i + 1]) }
 }
 
 fn Lyrics.delete_keys(edit self, from: Int, count: Int, is_backward: Bool) {
   for i in reverse 0..count {
     at = if is_backward { from + i } else { from }
-    @retype("{@text[..at]}{@text[at + 1..]}")
+    @paste(at, at + 1, "")
   }
 }
 
@@ -325,6 +328,112 @@ test "a colon that's typed or deleted a key at a time leaves a correction on its
   expect lyrics.syllables().map(it => lyrics.is_corrected(it)) == [0, 1, 2, 3].map(it => it == word)
   lyrics.delete_keys(at, keys.size, each(true, false))
   expect lyrics.scanned() == flipped(text, word).scanned()
+}
+
+// Every verse of two to four of these words, with or without a colon after its second.
+fn short_verses() -> List<Text> {
+  var found = List<Text>()
+  for size in 2..=4 {
+    for code in 0..3.pow(size) {
+      words = List.filled_by(size, at => ["me", "with", "on"][code / 3.pow(at) % 3])
+      found.push(words.join(" "))
+      if size > 2 {
+        found.push("{words[..2].join(" ")} : {words[2..].join(" ")}")
+      }
+    }
+  }
+
+  found
+}
+
+// The word, with each word that's beside it. One that's a line by itself is beside the next lines.
+fn phrases(text: Str, spot: Spot) -> List<Text> {
+  lines = verses.lines(text).map(it => it.keys())
+  (words, at) = if lines[spot.line].size > 1 {
+    (lines[spot.line], spot.word)
+  } else {
+    (lines.flat_map(it => it), lines[..spot.line].sum(it => it.size))
+  }
+
+  (before, after) = (words.get(at - 1), words.get(at + 1))
+  [before.map(it => "{it} <{words[at]}>"), after.map(it => "<{words[at]}> {it}")].filter_map(
+    it => it
+  )
+}
+
+test "a word that's pasted over passes its correction only to the same word, beside the same word" {
+  set_time_limit(120s)
+  verse = each("with me", "me with on", "on me : me", "me me : with me")
+  for at, syllable in Lyrics(verse).syllables() {
+    for other in short_verses() {
+      var lyrics = flipped(verse, at)
+      lyrics.paste(0, verse.size, other)
+      heirs = lyrics.syllables().filter(it => lyrics.is_corrected(it))
+      shares = phrases(verse, syllable.spot)
+      expect (other, heirs.all(it => phrases(other, it.spot).any(phrase => shares.has(phrase))))
+        == (other, true)
+      expect heirs.size <= 1
+    }
+  }
+}
+
+test "a word keeps its correction when all that's on one side of it is pasted over" {
+  for other in short_verses() {
+    var (first, last) = (flipped("me with me", 0), flipped("me with me", 2))
+    first.paste(3, 10, other)
+    last.paste(0, 7, other)
+    expect first.corrected() == "0:0:me"
+    expect last.syllables().map(it => last.is_corrected(it)).reversed().find(true) == 0
+      and last.corrections.size == 1
+  }
+}
+
+test "braces round any words, typed or deleted in either order, lose no correction" {
+  set_time_limit(120s)
+  text = each(
+    `all be all : all {x} be {y}`,
+    "\{x} all all * all\nall \{y} all",
+    "be : all \{x} all \{y} R.\nall",
+  )
+
+  starts = List
+    .filled_by(text.size, at => at)
+    .filter(at => text[at] is 'a' | 'b' and (text.get(at - 1) else ' ').is_space())
+
+  for word in 0..starts.size {
+    for first, from in starts {
+      for last in first..starts.size {
+        to = starts[last] + if text[starts[last]] == 'a' { 3 } else { 2 }
+        if text[from..to].bytes.any(it => it is '{' | '\n') { break }
+        for code in 0..4 {
+          var lyrics = flipped(text, word)
+          if code % 2 == 0 { lyrics.type_keys(from, "\{") }
+          lyrics.type_keys(to + 1 - code % 2, "}")
+          if code % 2 == 1 { lyrics.type_keys(from, "\{") }
+          expected = List.filled_by(starts.size, it => it).filter(it => it < first or it > last)
+          expect (lyrics.text, lyrics.syllables().map(it => lyrics.is_corrected(it)))
+            == (lyrics.text, expected.map(it => it == word))
+
+          if code / 2 == 0 { lyrics.delete_keys(from, 1, true) }
+          lyrics.delete_keys(to + code / 2, 1, true)
+          if code / 2 == 1 { lyrics.delete_keys(from, 1, true) }
+          expect lyrics.scanned() == flipped(text, word).scanned()
+        }
+      }
+    }
+  }
+}
+
+test "the words that an open brace hides keep their corrections, whatever is done before it's closed" {
+  var lyrics = flipped("all all all \{x}\nall all all \{x}\nmy God", 1)
+  lyrics.flip_stress(lyrics.syllables()[5])
+  lyrics.type_keys(16, "\{")
+  lyrics.type_keys(0, "\{")
+  lyrics.flip_stress(lyrics.syllables()[0])
+  lyrics.type_keys(lyrics.text.size, " all")
+  lyrics.type_keys(4, "}")
+  lyrics.type_keys(22, "}")
+  expect lyrics.corrected() == "0:0:all 1:1:all 2:0:my"
 }
 
 data Saved { lyrics: Lyrics }
