@@ -1,6 +1,7 @@
 // The psalm that's being worked on, and every change that can be made to it. Each is saved at once.
 import storage
 import extra/undo
+import ./edits { Extent }
 import ./lyrics { Lyrics }
 import ./order
 import ./pointing
@@ -57,8 +58,19 @@ pub fn retitle(title: Str) {
 }
 
 pub fn retype(text: Str, event: TextEvent) {
-  change_lyrics(:words, it => it.retype(verses.without_hints(text)))
-  @after_cursor = text.size - text.first_bytes(event.selection?.1 else text.size).size
+  words = verses.without_hints(text)
+  cursor = verses.without_hints(text.first_bytes(event.selection?.1 else text.size)).size
+
+  // An input method gives the whole of the word that it's working on, at every key.
+  added = if event.is_composing { 0 } else { verses.without_hints(event.text).size }
+  typed = if event.input_type.is_empty() {
+    none
+  } else {
+    some(Extent { from: cursor - added, to: cursor })
+  }
+
+  change_lyrics(:words, it => it.retype(words, typed: typed))
+  @after_cursor = words.size - cursor
 }
 
 pub fn flip_stress(syllable: Syllable) { change_lyrics(none, it => it.flip_stress(syllable)) }

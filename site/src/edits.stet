@@ -1,4 +1,41 @@
 // Finds where a text was changed.
+import json { Json }
+
+// The bytes `from..to` of a text.
+pub data Extent is Json { from: Int, to: Int }
+
+// The bytes `from..to` of the earlier text gave way to `added` others.
+pub data Edit { from: Size, to: Size, added: Size }
+
+// `typed` is the part of `later` that was just typed or pasted, which is empty after a deletion.
+// Without it, a word that's pasted over its like, or typed beside it, can't be told from that one.
+pub fn between(earlier: Str, later: Str, typed: Extent?) -> Edit {
+  // Whatever `typed` says, nothing outside the edit has changed.
+  claim result.from <= result.to <= earlier.size
+  claim later.size - (result.from + result.added) == earlier.size - result.to
+  claim every at in 0..result.from { later[at] == earlier[at] }
+  claim every at in result.to..earlier.size {
+    later[at - result.to + result.from + result.added] == earlier[at]
+  }
+
+  shorter = min(earlier.size, later.size)
+  var head = common_start(earlier, later), tail = common_end(earlier, later)
+  if typed is some(new) {
+    tail = (later.size - new.to).clamp(0, tail)
+    head = new.from.clamp(0, min(head, shorter - tail))
+  }
+
+  tail = min(tail, shorter - head)
+  Edit { from: head, to: earlier.size - tail, added: later.size - tail - head }
+}
+
+// Where these bytes have gone, unless the edit was among them.
+pub fn Edit.moved(self, bytes: Extent) -> Extent? {
+  if bytes.to <= @from { return bytes }
+  if bytes.from < @to { return none }
+  shift = @added - (@to - @from)
+  Extent { from: bytes.from + shift, to: bytes.to + shift }
+}
 
 // Gives the part of `later` that leads up to the end of what changed. Where words repeat, the same
 // change could have been made in several places, and the bytes `after_cursor` settle which.

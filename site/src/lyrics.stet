@@ -1,7 +1,8 @@
 // A psalm's words, with the corrections that have been made to them. Nothing here knows of a tune,
 // and only this file can change a correction.
 import json { Json }
-import ./matching { Context, Holder, Matching }
+import ./edits { Extent }
+import ./matching { Context, Matching, Passage }
 import ./renumbering { Moved }
 import ./syllables { Divisions, Spot, Syllable }
 import ./verses { Line, Word }
@@ -9,20 +10,17 @@ import ./verses { Line, Word }
 // A correction belongs to a letter, so it outlasts a change in how its word is divided.
 data Correction is Json { spot: Spot, letter: Int, is_stressed: Bool }
 
-// A correction whose word has been deleted or run into another, which waits in case it comes back.
-data Waiting is Json { context: Context, letter: Int, is_stressed: Bool, holder: Holder? = none }
+// A correction whose word isn't sung, which waits in case it comes back. `hidden_at` is where its
+// letters are, if they're only in a direction or run into another word.
+data Waiting is Json { context: Context, letter: Int, is_stressed: Bool, hidden_at: Extent? = none }
 
 const max_waiting = 500
-
-// How things stood before a brace was last typed or deleted, which its partner may bring back.
-data Checkpoint is Json { text: Text, corrections: List<Correction>, waiting: List<Waiting> }
 
 pub type Lyrics {
   pub readonly text: Text = "",
   pub readonly divisions: Divisions = Map(),
   corrections: List<Correction> = [],
   waiting: List<Waiting> = [],
-  checkpoint: Checkpoint? = none,
 }
 
 pub Lyrics is Json {
@@ -40,8 +38,7 @@ pub Lyrics is Json {
       text: old.text,
       divisions: old.divisions,
       corrections: moved_corrections(old.corrections, moved),
-      waiting: moved_waiting(old.waiting, moved),
-      checkpoint: old.checkpoint.map(it => it.moved(renumbering.from_version_3(it.text))),
+      waiting: with_extents(moved_waiting(old.waiting, moved), old.text),
     }
   }
 }
@@ -52,12 +49,12 @@ data LyricsV3 {
   text: Text = "",
   divisions: Divisions = Map(),
   corrections: List<Correction> = [],
-  waiting: List<Waiting> = [],
-  checkpoint: Checkpoint? = none,
+  waiting: List<OldWaiting> = [],
 }
 
 pub LyricsV3 is Json {
   version = 3
+  removed = ["checkpoint"]
 
   fn upgrade(take old: LyricsV2) -> LyricsV3 {
     claim never panics
@@ -71,16 +68,7 @@ pub LyricsV3 is Json {
       divisions: old.divisions,
       corrections: moved_corrections(old.corrections, moved),
       waiting: moved_waiting(old.waiting, moved),
-      checkpoint: old.checkpoint.map(it => it.moved(renumbering.across_colons(it.text))),
     }
-  }
-}
-
-fn Checkpoint.moved(self, moved: Map<Spot, Moved>) -> Checkpoint {
-  Checkpoint {
-    text: @text,
-    corrections: moved_corrections(@corrections, moved),
-    waiting: moved_waiting(@waiting, moved),
   }
 }
 
@@ -89,12 +77,12 @@ data LyricsV2 {
   text: Text = "",
   divisions: Divisions = Map(),
   corrections: List<Correction> = [],
-  waiting: List<Waiting> = [],
-  checkpoint: Checkpoint? = none,
+  waiting: List<OldWaiting> = [],
 }
 
 pub LyricsV2 is Json {
   version = 2
+  removed = ["checkpoint"]
 
   fn upgrade(take old: LyricsV1) -> LyricsV2 {
     claim never panics
@@ -117,10 +105,14 @@ data LyricsV1 {
   text: Text = "",
   divisions: Divisions = Map(),
   corrections: List<Correction> = [],
-  waiting: List<Waiting> = [],
+  waiting: List<OldWaiting> = [],
 }
 
 pub LyricsV1 is Json
+
+// Up to version 3, a hidden word was known by the word that held its letters, at one end.
+data OldWaiting is Json { context: Context, letter: Int, is_stressed: Bool, holder: Holder? = none }
+data Holder is Json { spot: Spot, is_front: Bool = false }
 
 fn moved_corrections(corrections: [Correction], moved: Map<Spot, Moved>) -> List<Correction> {
   corrections.filter_map(it => {
@@ -130,13 +122,37 @@ fn moved_corrections(corrections: [Correction], moved: Map<Spot, Moved>) -> List
   })
 }
 
-fn moved_waiting(waiting: [Waiting], moved: Map<Spot, Moved>) -> List<Waiting> {
-  waiting.map(it => Waiting { ..it, holder: renumbered(it.holder, moved) })
+fn moved_waiting(waiting: [OldWaiting], moved: Map<Spot, Moved>) -> List<OldWaiting> {
+  waiting.map(it => OldWaiting { ..it, holder: renumbered(it.holder, moved) })
 }
 
 fn renumbered(holder: Holder?, moved: Map<Spot, Moved>) -> Holder? {
   held = try holder
   Holder { ..held, spot: (try moved.get(held.spot)).spot }
+}
+
+fn with_extents(waiting: [OldWaiting], text: Str) -> List<Waiting> {
+  extents = verses.read(text).extents(text)
+  waiting.map(it => Waiting {
+    context: it.context,
+    letter: it.letter,
+    is_stressed: it.is_stressed,
+    hidden_at: it.extent(text, extents),
+  })
+}
+
+fn OldWaiting.extent(self, text: Str, extents: [List<Extent>]) -> Extent? {
+  held = try @holder
+  whole = try extents.get(held.spot.line)?.get(held.spot.word)
+  if not 0 <= whole.from <= whole.to <= text.size { return none }
+  letters = text.bytes[whole.from..whole.to].lower_ascii()
+  (before, after) = if held.is_front {
+    letters.cut_bytes(@context.word)
+  } else {
+    letters.cut_last_bytes(@context.word)
+  }
+
+  Extent { from: whole.from + before.size, to: whole.to - (try after).size }
 }
 
 pub fn Lyrics.new(text: Str) -> Lyrics { Lyrics { text } }
@@ -164,7 +180,6 @@ pub fn Lyrics.flip_stress(edit self, syllable: Syllable) {
   claim @text == old @text and identical(@divisions, old @divisions)
 
   is_stressed = not @is_stressed(syllable)
-  @checkpoint = none
   @corrections.retain(it => not it.is_on(syllable))
   if is_stressed != syllable.seems_stressed {
     @corrections.push(Correction { spot: syllable.spot, letter: syllable.vowel, is_stressed })
@@ -191,7 +206,6 @@ pub fn Lyrics.forget_corrections(edit self) {
 
   @corrections.clear()
   @waiting.clear()
-  @checkpoint = none
 }
 
 // Divides a word wherever it appears, or with none goes back to the estimate.
@@ -203,51 +217,40 @@ pub fn Lyrics.divide(edit self, key: Str, starts: List<Int>?) {
   if starts is some(chosen) { @divisions[key] = chosen } else { _ = @divisions.swap_remove(key) }
 }
 
-// Replaces the text, and has each correction follow its word.
-pub fn Lyrics.retype(edit self, text: Str) {
+// Replaces the text, and has each correction follow its word. `typed` is the part of it that was
+// just typed or pasted.
+pub fn Lyrics.retype(edit self, text: Str, typed: Extent? = none) {
   claim @text == text and identical(@divisions, old @divisions)
 
   // An edit that leaves the sung words alone, as a whole direction does, moves no correction.
-  claim if keys_of(text) == keys_of(old @text) and open_braces(text) == open_braces(old @text) {
-    @corrections == old @corrections
+  claim if keys_of(text) == keys_of(old @text) { @corrections == old @corrections }
+
+  was = replace(edit @text, text)
+  (earlier, later, change) = (Passage(was), Passage(text), edits.between(was, text, typed))
+  for edit it in @waiting {
+    if it.hidden_at is some(letters) { it.hidden_at = change.moved(letters) }
   }
 
-  keys = keys_of(text)
-  if open_braces(text) != open_braces(@text) { @pass_brace(text, keys) }
-  earlier = keys_of(@text)
-  if earlier != keys {
-    @follow(matching.between(earlier, keys, keys_of(common_start(@text, text))))
-  }
-
-  @text = text
+  if earlier.keys != later.keys { @follow(matching.between(earlier, later, change)) }
 }
 
-// Half a direction is sung, or else hides the words as far as the next one. Following corrections
-// through that can mistake a word for its twin, so once it's whole or gone they're simply put back.
-fn Lyrics.pass_brace(edit self, text: Str, keys: [List<Text>]) {
-  if @checkpoint.take() is some(before)
-      and open_braces(before.text) == open_braces(text)
-      and keys_of(before.text) == keys {
-    (@text, @corrections, @waiting) = (before.text, before.corrections, before.waiting)
-  } else {
-    @checkpoint = Checkpoint { text: @text, corrections: @corrections, waiting: @waiting }
-  }
-}
-
-fn open_braces(text: Str) -> Int { text.count("\{") - text.count("}") }
+spec fn keys_of(text: Str) -> [List<Text>] { verses.lines(text).map(line => line.keys()) }
 
 fn Lyrics.follow(edit self, words: Matching) {
+  // If a deleted word's twin is deleted too, it's the twin that's expected back.
   gone = Set.of(words.removed.values())
-  @waiting.retain(it => not gone.has(it.context))
+  @waiting.retain(it => it.hidden_at is not none or not gone.has(it.context))
+
+  var leaving = List<Waiting>()
   for correction in replace(edit @corrections, []) {
     if words.kept.get(correction.spot) is some(spot) {
       @corrections.push(Correction { ..correction, spot })
     } else if words.removed.get(correction.spot) is some(context) {
-      @waiting.push(Waiting {
+      leaving.push(Waiting {
         context,
         letter: correction.letter,
         is_stressed: correction.is_stressed,
-        holder: Holder { spot: correction.spot },
+        hidden_at: words.hidden.get(correction.spot),
       })
     }
   }
@@ -255,21 +258,24 @@ fn Lyrics.follow(edit self, words: Matching) {
   // A word that has been corrected since keeps its newer correction.
   corrected = Set.of(@corrections.map(it => it.spot))
   for it in replace(edit @waiting, []) {
-    match words.trace(it.context, it.holder) {
-      :back(spot) => if not corrected.has(spot) {
+    match it.found_in(words) {
+      some(spot) => if not corrected.has(spot) {
         @corrections.push(Correction { spot, letter: it.letter, is_stressed: it.is_stressed })
       }
-      :away(holder) => @waiting.push(Waiting { ..it, holder })
+      none => @waiting.push(it)
     }
   }
 
+  @waiting.append(leaving)
   @waiting.remove_range(0, max(@waiting.size - max_waiting, 0))
 }
 
-fn keys_of(text: Str) -> List<List<Text>> { verses.lines(text).map(line => line.keys()) }
-
-fn common_start(a: Str, b: Str) -> Str {
-  var size = 0
-  while size < min(a.size, b.size) and a[size] == b[size] { size += 1 }
-  a.first_bytes(size)
+// A hidden word waits for its own letters, and a deleted one for its like between the same
+// neighbors.
+fn Waiting.found_in(self, words: Matching) -> Spot? {
+  if @hidden_at is some(letters) {
+    words.standing.get(letters)
+  } else {
+    words.arrived.get(@context)
+  }
 }

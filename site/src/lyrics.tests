@@ -55,8 +55,11 @@ test "a correction comes back when its word is parted from what was typed agains
 }
 
 test "a correction waits for its own letters, though a twin turns up between the same neighbors" {
-  edits = ["he he the the", "he he thehe the", "he he the he the"]
-  expect followed("he he he the", 2, edits) == ["", "", "0:3:he"]
+  var lyrics = flipped("he he he the", 2)
+  for (at, keys, place) in [(6, "t", ""), (7, "he", ""), (9, " ", "0:3:he")] {
+    lyrics.type_keys(at, keys)
+    expect lyrics.corrected() == place
+  }
 }
 
 test "a correction doesn't pass to a word that begins with the same letter" {
@@ -80,7 +83,12 @@ test "a correction stays in its own line of a refrain" {
   expect followed(refrain, 3, ["for ever more\nfor ever"]) == ["1:0:for"]
   expect followed(refrain, 0, ["for ever more\nfor ever"]) == ["0:0:for"]
   expect followed(refrain, 0, ["for ever\nfor ever more"]) == ["0:0:for"]
-  expect followed("the Lord", 0, ["the\nthe Lord", "then\nthe Lord"]) == ["1:0:the", "1:0:the"]
+
+  var lyrics = flipped("the Lord", 0)
+  for (at, words) in [(0, "the\n"), (3, "n")] {
+    lyrics.paste(at, at, words)
+    expect lyrics.corrected() == "1:0:the"
+  }
 }
 
 test "a correction doesn't stray into another psalm" {
@@ -166,7 +174,7 @@ fn written(words: [Typed]) -> Text { words.map(it => "{it.word}{it.gap}").join("
 
 // Selects `from..to`, and puts these words in its place.
 fn Lyrics.paste(edit self, from: Int, to: Int, words: Str) {
-  @retype("{@text[..from]}{words}{@text[to..]}")
+  @retype("{@text[..from]}{words}{@text[to..]}", typed: Extent { from, to: from + words.size })
 }
 
 fn Lyrics.type_keys(edit self, at: Int, keys: Str) {
@@ -485,7 +493,7 @@ test "in any short row that was saved earlier, each word that's still sung keeps
 }
 
 test "an earlier psalm keeps its divisions, and a correction that's hidden in a run-together word" {
-  hidden = Waiting {
+  hidden = OldWaiting {
     context: Context { before: "is", word: "my", after: "shepherd" },
     letter: 1,
     is_stressed: true,
@@ -504,6 +512,8 @@ fn reopened_with_colons(lyrics: Lyrics) -> Lyrics {
   saved = json.encode(Saved { lyrics }).replace(`"stet_version":4`, `"stet_version":2`)
   json.decode_saved<Saved>(saved.replace(";", ":")).lyrics
 }
+
+fn opened(saved: Str) -> Lyrics { json.decode_saved<Saved>("\{\"lyrics\":{saved}}").lyrics }
 
 test "in any short row that was saved before colons were signs, each word keeps its own correction" {
   set_time_limit(120s)
@@ -533,10 +543,9 @@ test "in any short row that was saved before colons were signs, each word keeps 
 }
 
 test "a psalm from before colons were signs keeps its divisions, and a hidden correction" {
-  var earlier = flipped("O God ; thou art my heaven", 4)
-  earlier.divide("heaven", [0])
-  earlier.retype("O God ; thou art mygood heaven")
-  var lyrics = reopened_with_colons(earlier)
+  var lyrics = opened(
+    `{"stet_version":2,"text":"O God : thou art mygood heaven","divisions":{"heaven":[0]},"corrections":[],"waiting":[{"context":{"before":"art","word":"my","after":"heaven","repeat":0},"letter":1,"is_stressed":true,"holder":{"spot":{"line":0,"word":4},"is_front":true}}]}`
+  )
   lyrics.retype("O God : thou art my good heaven")
   expect lyrics.corrected() == "1:2:my" and lyrics.syllables().size == 7
 }
@@ -604,4 +613,14 @@ test "whichever version saved a number's letter as a word, the other words keep 
       }
     }
   }
+}
+
+// The page saved this with "my" and "we" corrected, as "good" and a direction were being typed.
+const half_typed = `{"stet_version":3,"text":"1b O Lord{x}: thou art goodmy God {Selah}\n{Alland we thank thee {Selah}","divisions":{},"corrections":[],"waiting":[{"context":{"before":"art","word":"my","after":"god","repeat":0},"letter":1,"is_stressed":true,"holder":{"spot":{"line":1,"word":2},"is_front":false}},{"context":{"before":"and","word":"we","after":"thank","repeat":0},"letter":1,"is_stressed":true}],"checkpoint":{"text":"1b O Lord{x}: thou art goodmy God {Selah}\nand we thank thee {Selah}","corrections":[{"spot":{"line":2,"word":1},"letter":1,"is_stressed":true}],"waiting":[{"context":{"before":"art","word":"my","after":"god","repeat":0},"letter":1,"is_stressed":true,"holder":{"spot":{"line":1,"word":2},"is_front":false}}]}}`
+
+test "a word and a direction that were half typed in version 3 can be finished" {
+  var lyrics = opened(half_typed)
+  lyrics.type_keys(27, " ")
+  lyrics.type_keys(47, "}")
+  expect lyrics.corrected() == "0:5:my 1:1:we"
 }

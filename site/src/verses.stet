@@ -1,5 +1,6 @@
 // Reads typed text as lines of words, and decides which part of the tune each line is sung to.
 import unicode
+import ./edits { Extent }
 import ./letters { letters_of }
 import ./rows
 import ./tune { Part }
@@ -67,6 +68,28 @@ pub fn Outline.is_response(self) -> Bool { not @row.opening.is_empty() and not @
 
 // A response is in `lines` just once, however often it's repeated.
 pub data Reading { lines: List<Line>, outlines: List<Outline> }
+
+// Where each line's words stand in the text that was read.
+pub fn Reading.extents(self, text: Str) -> List<List<Extent>> {
+  require @outlines.all(outline => outline.lines.all(line => 0 <= line < @lines.size))
+
+  var found = List<List<Extent>>(), so_far = ""
+  for at, typed in text.split('\n').list() {
+    // The last line break has no row after it.
+    outline = @outlines.get(at) else break
+    so_far.add("{rows.with_blank_directions(typed)}\n")
+    var rest = so_far.cut_last_text(outline.row.closing).0, in_row = List<List<Extent>>()
+    for line in outline.lines.reversed() {
+      own = rows.extents_in(rest, @lines[line].words)
+      rest = rest.first_bytes(own[0].from)
+      in_row.push(own)
+    }
+
+    found.append(in_row.reversed())
+  }
+
+  found
+}
 
 pub fn lines(text: Str) -> List<Line> { read(text).lines }
 

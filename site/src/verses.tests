@@ -309,3 +309,24 @@ test "in any short row, a letter is in the verse number just where the lectionar
     }
   }
 }
+
+test "in any short row, each sung word is found where it was typed" {
+  set_time_limit(120s)
+  keys: List<Str> = ["b", " ", "1", " R.", " : ", `{b é}`, "\r\n", "R"]
+  for size in 1..=5 {
+    for code in 0..keys.size.pow(size) {
+      text = List.filled_by(size, at => keys[code / keys.size.pow(at) % keys.size]).join("")
+      reading = read(text)
+      for line, extents in reading.extents(text) {
+        expect extents.size == reading.lines[line].words.size
+        for at, it in extents {
+          // Changing the letters there changes that word.
+          expect text[it.from..it.to] == reading.lines[line].words[at].letters.join("")
+          changed = lines("{text[..it.from]}z{text[it.to..]}").flat_map(other => other.keys())
+          expect (text, changed[reading.lines[..line].sum(other => other.words.size) + at])
+            == (text, "z")
+        }
+      }
+    }
+  }
+}
