@@ -66,3 +66,28 @@ test "braces that are typed round a word leave the next word's correction" {
   expect tab.texts(css(".direction")) == ["Cantor", "Selah"]
   expect corrected(tab) == ["Be"] and stressed(tab)[0] == "Be"
 }
+
+const jubilate = "Be ye sure that the Lord he is God : it is he that hath made us."
+
+test "a correction comes back when words that Delete removed are typed again" {
+  set_time_limit(120s)
+  tab = open_with_pasted(jubilate)
+  click_syllable(tab, 1, 6)
+  expect accented(tab) == ["God", "us"]
+  tab.press_in(box, "control+end")
+  for key in List.filled(8, "left") + List.filled(8, "delete") { tab.press(key) }
+  for key in ["m", "a", "d", "e", "space", "u", "s", "."] { tab.press(key) }
+  expect tab.value(box) == jubilate and corrected(tab) == ["us"] and accented(tab) == ["God", "us"]
+}
+
+test "a correction comes back when words that Backspace removed are pasted again" {
+  set_time_limit(120s)
+  tab = open_with_pasted(jubilate)
+  click_syllable(tab, 1, 5)
+  expect accented(tab) == ["God", "that"]
+  tab.press_in(box, "control+end")
+  for _ in 0..8 { tab.press("backspace") }
+  tab.paste(box, "made us.")
+  expect tab.value(box) == jubilate and corrected(tab) == ["made"]
+  expect accented(tab) == ["God", "that"]
+}
