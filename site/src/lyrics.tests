@@ -444,6 +444,101 @@ test "the words that an open brace hides keep their corrections, whatever is don
   expect lyrics.corrected() == "0:0:all 1:1:all 2:0:my"
 }
 
+type Deleting = selection | backspace | delete | outward | ends_first | by_words
+
+fn Lyrics.delete(edit self, from: Int, to: Int, how: Deleting) {
+  (size, half) = (to - from, (to - from) / 2)
+  match how {
+    :selection => @paste(from, to, "")
+    :backspace | :delete => @delete_keys(from, size, how is :backspace)
+    :outward => {
+      @delete_keys(from, half, true)
+      @delete_keys(from, size - half, false)
+    }
+    :ends_first => {
+      @delete_keys(from, half, false)
+      @delete_keys(from, size - half, true)
+    }
+    :by_words => {
+      var left = size
+      while left > 0 {
+        step = @text[from..from + left].find(' ').map(at => at + 1) else left
+        @paste(from, from + step, "")
+        left -= step
+      }
+    }
+  }
+}
+
+// While a line is being typed, a word that comes twice may stand between the other one's neighbors,
+// and nothing can tell which it is. So only what's pasted has any.
+test "however any run of words is deleted, typing or pasting it back restores every correction" {
+  set_time_limit(120s)
+  (how, is_pasted) = (each(Deleting.all), each(true, false))
+  text = if is_pasted {
+    "the Lord is he : he made us.\nAmen\nhe is the God"
+  } else {
+    "the Lord is King : he made us.\nAmen\nO praise our God"
+  }
+
+  edges = List
+    .filled_by(text.size + 1, at => at)
+    .filter(at => [at - 1, at].any(i => (text.get(i) else ' ').is_space()))
+
+  for parity in 0..2 {
+    var whole = Lyrics(text)
+    for at, syllable in whole.syllables() {
+      if at % 2 == parity { whole.flip_stress(syllable) }
+    }
+
+    for i, from in edges {
+      for to in edges[i + 1..] {
+        var lyrics = copy whole
+        lyrics.delete(from, to, how)
+        words = text[from..to]
+        if is_pasted { lyrics.paste(from, from, words) } else { lyrics.type_keys(from, words) }
+        expect (words, lyrics.scanned()) == (words, whole.scanned())
+      }
+    }
+  }
+}
+
+test "however two repeats of a refrain are deleted, pasting them back restores the right one" {
+  (how, at) = (each(Deleting.selection, :backspace, :delete), each(0..11))
+  text = "O God\nfor his love\nO Lord\nfor his love\nend"
+  var lyrics = flipped(text, at)
+  lyrics.delete(6, 38, how)
+  lyrics.paste(6, 6, text[6..38])
+  expect lyrics.scanned() == flipped(text, at).scanned()
+}
+
+test "however a verse is deleted, one with none of its phrases takes none of its corrections" {
+  (how, is_pasted) = (each(Deleting.selection, :backspace, :delete), each(true, false))
+  verse = "For thou art upon me"
+  var lyrics = Lyrics(verse)
+  for syllable in lyrics.syllables() { lyrics.flip_stress(syllable) }
+  lyrics.delete(0, verse.size, how)
+  other = "For the Lord : me and thou : art on me"
+  if is_pasted { lyrics.paste(0, 0, other) } else { lyrics.type_keys(0, other) }
+  expect lyrics.corrected() == ""
+}
+
+test "a word that's deleted doesn't leave its correction to the twin beside it" {
+  var lyrics = flipped("O Lord Lord Lord God", 3)
+  lyrics.delete(12, 17, each(Deleting.all))
+  expect lyrics.text == "O Lord Lord God" and lyrics.corrected() == ""
+  lyrics.type_keys(12, "Lord ")
+  expect lyrics.corrected() == "0:3:Lord"
+}
+
+test "a word is also known by the neighbors that it had once another was deleted" {
+  var lyrics = flipped("he hath made us", 3)
+  lyrics.delete(8, 13, each(Deleting.selection, :backspace, :delete))
+  lyrics.delete(8, 10, each(Deleting.selection, :backspace, :delete))
+  lyrics.type_keys(8, "us")
+  expect lyrics.corrected() == "0:2:us"
+}
+
 data Saved { lyrics: Lyrics }
 Saved is Json { is_saved = true }
 
