@@ -37,6 +37,11 @@ pub fn Edit.moved(self, bytes: Extent) -> Extent? {
   Extent { from: bytes.from + shift, to: bytes.to + shift }
 }
 
+// Whether these bytes of the later text are new, or have been joined across a deletion.
+pub fn Edit.has_made(self, bytes: Extent) -> Bool {
+  bytes.from < @from + @added and bytes.to > @from
+}
+
 // Gives the part of `later` that leads up to the end of what changed. Where words repeat, the same
 // change could have been made in several places, and the bytes `after_cursor` settle which.
 pub fn up_to_change(earlier: Str, later: Str, after_cursor: Size) -> Str {

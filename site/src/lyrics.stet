@@ -7,12 +7,21 @@ import ./renumbering { Moved }
 import ./syllables { Divisions, Spot, Syllable }
 import ./verses { Line, Word }
 
-// A correction belongs to a letter, so it outlasts a change in how its word is divided.
-data Correction is Json { spot: Spot, letter: Int, is_stressed: Bool }
+// A correction belongs to a letter, so it outlasts a change in how its word is divided. `former`
+// has the neighbors that its word had before each deletion, since anything was last typed.
+data Correction is Json { spot: Spot, letter: Int, is_stressed: Bool, former: List<Context> = [] }
 
 // A correction whose word isn't sung, which waits in case it comes back. `hidden_at` is where its
-// letters are, if they're only in a direction or run into another word.
-data Waiting is Json { context: Context, letter: Int, is_stressed: Bool, hidden_at: Extent? = none }
+// letters are, if they're only in a direction or run into another word. Otherwise it's known by any
+// of its `contexts`, the best first. It `is_fresh` if it was deleted, and nothing has been typed
+// since.
+data Waiting is Json {
+  contexts: List<Context>,
+  letter: Int,
+  is_stressed: Bool,
+  hidden_at: Extent? = none,
+  is_fresh: Bool = false,
+}
 
 const max_waiting = 500
 
@@ -21,6 +30,9 @@ pub type Lyrics {
   pub readonly divisions: Divisions = Map(),
   corrections: List<Correction> = [],
   waiting: List<Waiting> = [],
+
+  // Where the last edit deleted words, if it did. More keys there go on with the same deletion.
+  deleting_at: Int? = none,
 }
 
 pub Lyrics is Json {
@@ -134,7 +146,7 @@ fn renumbered(holder: Holder?, moved: Map<Spot, Moved>) -> Holder? {
 fn with_extents(waiting: [OldWaiting], text: Str) -> List<Waiting> {
   extents = verses.read(text).extents(text)
   waiting.map(it => Waiting {
-    context: it.context,
+    contexts: [it.context],
     letter: it.letter,
     is_stressed: it.is_stressed,
     hidden_at: it.extent(text, extents),
@@ -180,6 +192,7 @@ pub fn Lyrics.flip_stress(edit self, syllable: Syllable) {
   claim @text == old @text and identical(@divisions, old @divisions)
 
   is_stressed = not @is_stressed(syllable)
+  @deleting_at = none
   @corrections.retain(it => not it.is_on(syllable))
   if is_stressed != syllable.seems_stressed {
     @corrections.push(Correction { spot: syllable.spot, letter: syllable.vowel, is_stressed })
@@ -231,26 +244,45 @@ pub fn Lyrics.retype(edit self, text: Str, typed: Extent? = none) {
     if it.hidden_at is some(letters) { it.hidden_at = change.moved(letters) }
   }
 
-  if earlier.keys != later.keys { @follow(matching.between(earlier, later, change)) }
+  goes_on = change.added == 0 and (@deleting_at == change.from or @deleting_at == change.to)
+  kind: Kind = if goes_on {
+    :more_deleting
+  } else if change.added == 0 {
+    :deleting
+  } else {
+    :typing
+  }
+
+  is_heard = earlier.keys != later.keys
+  if is_heard { @follow(matching.between(earlier, later, change), kind) }
+  @deleting_at = if goes_on or (is_heard and kind is :deleting) { change.from } else { none }
 }
 
 spec fn keys_of(text: Str) -> [List<Text>] { verses.lines(text).map(line => line.keys()) }
 
-fn Lyrics.follow(edit self, words: Matching) {
-  // If a deleted word's twin is deleted too, it's the twin that's expected back.
-  gone = Set.of(words.removed.values())
-  @waiting.retain(it => it.hidden_at is not none or not gone.has(it.context))
+// Keys that delete a word's neighbors leave it beside scraps of words, and then beside others. So
+// the neighbors are noted only as a deletion starts.
+type Kind = typing | deleting | more_deleting
 
+fn Lyrics.follow(edit self, words: Matching, kind: Kind) {
+  @give_way_to_twins(words, kind)
   var leaving = List<Waiting>()
-  for correction in replace(edit @corrections, []) {
-    if words.kept.get(correction.spot) is some(spot) {
-      @corrections.push(Correction { ..correction, spot })
-    } else if words.removed.get(correction.spot) is some(context) {
+  for it in replace(edit @corrections, []) {
+    stood = words.stood.get(it.spot) else continue
+    former = if kind is :more_deleting { it.former } else { with_newest(it.former, stood) }
+    if words.kept.get(it.spot) is some(spot) {
+      @corrections.push(Correction {
+        ..it,
+        spot,
+        former: if kind is :typing { [] } else { former },
+      })
+    } else {
       leaving.push(Waiting {
-        context,
-        letter: correction.letter,
-        is_stressed: correction.is_stressed,
-        hidden_at: words.hidden.get(correction.spot),
+        contexts: with_last(former, words.removed[it.spot], kind),
+        letter: it.letter,
+        is_stressed: it.is_stressed,
+        hidden_at: words.hidden.get(it.spot),
+        is_fresh: kind is not :typing,
       })
     }
   }
@@ -260,7 +292,13 @@ fn Lyrics.follow(edit self, words: Matching) {
   for it in replace(edit @waiting, []) {
     match it.found_in(words) {
       some(spot) => if not corrected.has(spot) {
-        @corrections.push(Correction { spot, letter: it.letter, is_stressed: it.is_stressed })
+        former = if kind is :typing { [] } else { it.contexts }
+        @corrections.push(Correction {
+          spot,
+          letter: it.letter,
+          is_stressed: it.is_stressed,
+          former,
+        })
       }
       none => @waiting.push(it)
     }
@@ -270,12 +308,40 @@ fn Lyrics.follow(edit self, words: Matching) {
   @waiting.remove_range(0, max(@waiting.size - max_waiting, 0))
 }
 
-// A hidden word waits for its own letters, and a deleted one for its like between the same
-// neighbors.
-fn Waiting.found_in(self, words: Matching) -> Spot? {
-  if @hidden_at is some(letters) {
-    words.standing.get(letters)
-  } else {
-    words.arrived.get(@context)
+// If a deleted word's twin is deleted later, it's the twin that's expected back. If one deletion
+// takes both, they're told apart by their places in the whole psalm.
+fn Lyrics.give_way_to_twins(edit self, words: Matching, kind: Kind) {
+  gone = Set.of(words.removed.values().map(it => it.uncounted()))
+  for edit it in @waiting {
+    it.is_fresh = it.is_fresh and kind is not :typing
+    if it.hidden_at is not none or not it.contexts.any(own => gone.has(own.uncounted())) {
+      continue
+    }
+
+    if it.is_fresh and kind is :more_deleting {
+      it.contexts.retain(own => own.is_in_whole)
+    } else {
+      it.contexts.clear()
+    }
   }
+
+  @waiting.retain(it => not it.contexts.is_empty())
+}
+
+fn with_newest(former: [Context], newest: Context) -> List<Context> {
+  [newest].list() + former.filter(it => it.uncounted() != newest.uncounted())
+}
+
+// Adds the neighbors that a word had as it went. If the keys had left it none, it isn't to be taken
+// for any other that starts a line.
+fn with_last(former: [Context], last: Context, kind: Kind) -> List<Context> {
+  if kind is not :more_deleting { return [last].list() + former }
+  if last.is_alone() { former } else { former + [last] }
+}
+
+// Deleting may leave a twin between the same neighbors, but can't bring the word itself back.
+fn Waiting.found_in(self, words: Matching) -> Spot? {
+  if @hidden_at is some(letters) { return words.standing.get(letters) }
+  if @is_fresh { return none }
+  @contexts.filter_map(it => words.arrived.get(it)).first()
 }

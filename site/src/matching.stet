@@ -6,8 +6,19 @@ import ./syllables { Spot }
 import ./verses { Reading }
 
 // A word and its neighbors in its line, by which it's known if it's typed or pasted back.
-// `repeat` tells apart those that are otherwise alike, as in a refrain.
-pub data Context is Json { before: Text, word: Text, after: Text, repeat: Int = 0 }
+// `repeat` tells apart those that are otherwise alike, as in a refrain. It counts those in one
+// edit, since they may be moved together, or else those in the whole psalm.
+pub data Context is Json {
+  before: Text,
+  word: Text,
+  after: Text,
+  repeat: Int = 0,
+  is_in_whole: Bool = false,
+}
+
+pub fn Context.uncounted(self) -> Context { Context { ..self, repeat: 0, is_in_whole: false } }
+
+pub fn Context.is_alone(self) -> Bool { @before.is_empty() and @after.is_empty() }
 
 // A text, and the keys of the words in each of its lines.
 pub type Passage { text: Str, reading: Reading, pub readonly keys: List<List<Text>> }
@@ -47,19 +58,24 @@ fn Passage.words(self) -> List<Placed> {
 
 // A word that's `removed` is only `hidden` if its letters are still there, in a direction or run
 // into another word. A word has `arrived` if it's new, or has a new neighbor, as when a line is
-// typed out again. `standing` has every word of the later text.
+// typed out again. `stood` has every word of the earlier text, and `standing` of the later.
 pub type Matching {
   pub readonly kept: Map<Spot, Spot> = Map(),
   pub readonly removed: Map<Spot, Context> = Map(),
   pub readonly hidden: Map<Spot, Extent> = Map(),
   pub readonly arrived: Map<Context, Spot> = Map(),
+  pub readonly stood: Map<Spot, Context>,
   pub readonly standing: Map<Extent, Spot>,
 }
 
 // A word that the edit didn't touch is followed by its letters, whatever is now beside it.
 pub fn between(earlier: Passage, later: Passage, change: Edit) -> Matching {
   (before, after) = (earlier.words(), later.words())
-  var matching = Matching { standing: Map.of(after, it => (it.letters, it.spot)) }
+  var matching = Matching {
+    stood: numbered(before, true),
+    standing: Map.of(after, it => (it.letters, it.spot)),
+  }
+
   var replaced = List<Placed>()
   for word in before {
     match change.moved(word.letters) {
@@ -71,18 +87,21 @@ pub fn between(earlier: Passage, later: Passage, change: Edit) -> Matching {
     }
   }
 
-  untouched = Set.of(matching.kept.values())
-  matching.match_lines(replaced, after.filter(it => not untouched.has(it.spot)))
+  matching.match_lines(replaced, after.filter(it => change.has_made(it.letters)))
   lost = before.filter(it => not matching.kept.has(it.spot))
-  matching.removed = Map.of(numbered(lost), it => (it.spot, it.context))
+  matching.removed = numbered(lost, false)
 
   var was = Map<Spot, Context>()
   for word in before {
     if matching.kept.get(word.spot) is some(spot) { was[spot] = word.context }
   }
 
-  disturbed = after.filter(it => was.get(it.spot) != it.context)
-  matching.arrived = Map.of(numbered(disturbed), it => (it.context, it.spot))
+  in_whole = numbered(after, true)
+  for spot, context in numbered(after.filter(it => was.get(it.spot) != it.context), false) {
+    matching.arrived[context] = spot
+    matching.arrived[in_whole[spot]] = spot
+  }
+
   matching
 }
 
@@ -176,13 +195,13 @@ fn changes<T: Key>(earlier: [T], later: [T]) -> List<ItemChange> {
   found + List.filled_by(tail, at => ItemChange.same(earlier_end + at, later_end + at))
 }
 
-fn numbered(take words: List<Placed>) -> List<Placed> {
-  var seen = Map<Context, Int>()
-  for edit word in words {
+fn numbered(words: [Placed], is_in_whole: Bool) -> Map<Spot, Context> {
+  var found = Map<Spot, Context>(), seen = Map<Context, Int>()
+  for word in words {
     edit count = seen.get_or_insert(word.context, 0)
-    word.context.repeat = count
+    found[word.spot] = Context { ..word.context, repeat: count, is_in_whole }
     count += 1
   }
 
-  words
+  found
 }
