@@ -470,16 +470,13 @@ fn Lyrics.delete(edit self, from: Int, to: Int, how: Deleting) {
   }
 }
 
-// While a line is being typed, a word that comes twice may stand between the other one's neighbors,
-// and nothing can tell which it is. So only what's pasted has any.
 test "however any run of words is deleted, typing or pasting it back restores every correction" {
   set_time_limit(120s)
   (how, is_pasted) = (each(Deleting.all), each(true, false))
-  text = if is_pasted {
-    "the Lord is he : he made us.\nAmen\nhe is the God"
-  } else {
-    "the Lord is King : he made us.\nAmen\nO praise our God"
-  }
+  text = each(
+    "the Lord is he : he made us.\nAmen\nhe is the God",
+    "on me, on mercy, on me\nfor thee, for the Lord",
+  )
 
   edges = List
     .filled_by(text.size + 1, at => at)
@@ -501,6 +498,14 @@ test "however any run of words is deleted, typing or pasting it back restores ev
       }
     }
   }
+}
+
+test "a correction that has come back stays, if its phrase is typed again later on" {
+  var lyrics = flipped("made us", 1)
+  lyrics.paste(0, 7, "")
+  lyrics.type_keys(0, "made us all\n")
+  lyrics.type_keys(0, "he made us\n")
+  expect lyrics.corrected() == "1:1:us"
 }
 
 test "however two repeats of a refrain are deleted, pasting them back restores the right one" {
