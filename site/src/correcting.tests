@@ -91,3 +91,15 @@ test "a correction comes back when words that Backspace removed are pasted again
   expect tab.value(box) == jubilate and corrected(tab) == ["made"]
   expect accented(tab) == ["God", "that"]
 }
+
+test "the page tells a word that's pasted over from one that's only pasted beside" {
+  set_time_limit(120s)
+  (end, pasted, kept) = each((0, "O deliver me.", 0), (3, "O de\u{ad}liver ", 1))
+  tab = open_with_pasted("Thy rod and thy staff they comfort me.")
+  click_syllable(tab, 0, 8)
+  tab.press_in(box, "control+end")
+  for _ in 0..end { tab.press("left") }
+  tab.press("control+shift+home")
+  tab.paste(box, pasted)
+  expect tab.value(box) == "O deliver me." and corrected(tab).size == kept
+}

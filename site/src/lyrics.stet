@@ -1,27 +1,45 @@
 // A psalm's words, with the corrections that have been made to them. Nothing here knows of a tune,
 // and only this file can change a correction.
 import json { Json }
-import ./edits { Extent }
+import ./edits { Edit, Extent }
 import ./matching { Context, Matching, Passage }
 import ./renumbering { Moved }
 import ./syllables { Divisions, Spot, Syllable }
 import ./verses { Line, Word }
 
-// A correction belongs to a letter, so it outlasts a change in how its word is divided. `former`
-// has the neighbors that its word had before each deletion, since anything was last typed.
-data Correction is Json { spot: Spot, letter: Int, is_stressed: Bool, former: List<Context> = [] }
-
-// A correction whose word isn't sung, which waits in case it comes back. `hidden_at` is where its
-// letters are, if they're only in a direction or run into another word. Otherwise it's known by any
-// of its `contexts`, the best first. It `is_fresh` if it was deleted, and nothing has been typed
-// since.
-data Waiting is Json {
-  contexts: List<Context>,
+// A correction belongs to a letter, so it outlasts a change in how its word is divided.
+data Correction is Json {
+  spot: Spot,
   letter: Int,
   is_stressed: Bool,
-  hidden_at: Extent? = none,
-  is_fresh: Bool = false,
+
+  // The neighbors that its word had before each deletion, since anything was last typed.
+  former: List<Context> = [],
+
+  // What it has just come back to. A word in a half-typed line may only seem to have those
+  // neighbors, so it can still move on while she goes on typing.
+  sought: List<Context> = [],
 }
+
+// A correction whose word isn't sung, which waits in case it comes back.
+data Waiting is Json {
+  letter: Int,
+  is_stressed: Bool,
+
+  // Where its letters are, if they're only in a direction or run into another word.
+  hidden_at: Extent? = none,
+
+  // Otherwise it's known by any of these, the best first, but isn't one of the twins that it left.
+  contexts: List<Context>,
+  twins: List<Extent> = [],
+
+  // Whether it was deleted, and nothing has been typed since.
+  is_fresh: Bool = false,
+  sought: List<Context> = [],
+}
+
+// Edits that each begin where the last one ended.
+data Run is Json { at: Int, is_deleting: Bool }
 
 const max_waiting = 500
 
@@ -30,9 +48,7 @@ pub type Lyrics {
   pub readonly divisions: Divisions = Map(),
   corrections: List<Correction> = [],
   waiting: List<Waiting> = [],
-
-  // Where the last edit deleted words, if it did. More keys there go on with the same deletion.
-  deleting_at: Int? = none,
+  run: Run? = none,
 }
 
 pub Lyrics is Json {
@@ -192,7 +208,7 @@ pub fn Lyrics.flip_stress(edit self, syllable: Syllable) {
   claim @text == old @text and identical(@divisions, old @divisions)
 
   is_stressed = not @is_stressed(syllable)
-  @deleting_at = none
+  @run = none
   @corrections.retain(it => not it.is_on(syllable))
   if is_stressed != syllable.seems_stressed {
     @corrections.push(Correction { spot: syllable.spot, letter: syllable.vowel, is_stressed })
@@ -242,20 +258,20 @@ pub fn Lyrics.retype(edit self, text: Str, typed: Extent? = none) {
   (earlier, later, change) = (Passage(was), Passage(text), edits.between(was, text, typed))
   for edit it in @waiting {
     if it.hidden_at is some(letters) { it.hidden_at = change.moved(letters) }
+    it.twins = it.twins.filter_map(letters => change.moved(letters))
   }
 
-  goes_on = change.added == 0 and (@deleting_at == change.from or @deleting_at == change.to)
-  kind: Kind = if goes_on {
-    :more_deleting
-  } else if change.added == 0 {
-    :deleting
+  goes_on = @run?.at == change.from or @run?.at == change.to
+  is_by_key = was.bytes[change.from..change.to].words().list().size <= 1
+  kind = kind_of(change, goes_on and is_by_key and @run?.is_deleting == true)
+  at = change.from + change.added
+  if earlier.keys == later.keys {
+    @run = if goes_on { Run { at, is_deleting: kind is :more_deleting } } else { none }
   } else {
-    :typing
+    if not goes_on { @stop_seeking() }
+    @follow(matching.between(earlier, later, change), kind)
+    @run = Run { at, is_deleting: kind is not :typing }
   }
-
-  is_heard = earlier.keys != later.keys
-  if is_heard { @follow(matching.between(earlier, later, change), kind) }
-  @deleting_at = if goes_on or (is_heard and kind is :deleting) { change.from } else { none }
 }
 
 spec fn keys_of(text: Str) -> [List<Text>] { verses.lines(text).map(line => line.keys()) }
@@ -264,43 +280,32 @@ spec fn keys_of(text: Str) -> [List<Text>] { verses.lines(text).map(line => line
 // the neighbors are noted only as a deletion starts.
 type Kind = typing | deleting | more_deleting
 
+fn kind_of(change: Edit, is_after_deleting: Bool) -> Kind {
+  if change.added > 0 { return :typing }
+  if is_after_deleting { :more_deleting } else { :deleting }
+}
+
+fn Lyrics.stop_seeking(edit self) {
+  for edit it in @corrections { it.sought.clear() }
+  for edit it in @waiting { it.sought.clear() }
+}
+
 fn Lyrics.follow(edit self, words: Matching, kind: Kind) {
   @give_way_to_twins(words, kind)
-  var leaving = List<Waiting>()
-  for it in replace(edit @corrections, []) {
-    stood = words.stood.get(it.spot) else continue
-    former = if kind is :more_deleting { it.former } else { with_newest(it.former, stood) }
-    if words.kept.get(it.spot) is some(spot) {
-      @corrections.push(Correction {
-        ..it,
-        spot,
-        former: if kind is :typing { [] } else { former },
-      })
-    } else {
-      leaving.push(Waiting {
-        contexts: with_last(former, words.removed[it.spot], kind),
-        letter: it.letter,
-        is_stressed: it.is_stressed,
-        hidden_at: words.hidden.get(it.spot),
-        is_fresh: kind is not :typing,
-      })
+  leaving = @follow_kept(words, kind)
+
+  // A word that has been corrected since keeps its newer correction.
+  corrected = Set.of(@corrections.filter(it => it.sought.is_empty()).map(it => it.spot))
+  for it in replace(edit @waiting, []) {
+    match it.found_in(words) {
+      some(spot) => if not corrected.has(spot) { @corrections.push(it.back_at(spot, kind)) }
+      none => @waiting.push(it)
     }
   }
 
-  // A word that has been corrected since keeps its newer correction.
-  corrected = Set.of(@corrections.map(it => it.spot))
-  for it in replace(edit @waiting, []) {
-    match it.found_in(words) {
-      some(spot) => if not corrected.has(spot) {
-        former = if kind is :typing { [] } else { it.contexts }
-        @corrections.push(Correction {
-          spot,
-          letter: it.letter,
-          is_stressed: it.is_stressed,
-          former,
-        })
-      }
-      none => @waiting.push(it)
+  for edit it in @corrections {
+    if words.better_than(it.spot, it.sought) is some(spot) and not corrected.has(spot) {
+      it.spot = spot
     }
   }
 
@@ -308,17 +313,48 @@ fn Lyrics.follow(edit self, words: Matching, kind: Kind) {
   @waiting.remove_range(0, max(@waiting.size - max_waiting, 0))
 }
 
-// If a deleted word's twin is deleted later, it's the twin that's expected back. If one deletion
-// takes both, they're told apart by their places in the whole psalm.
+// Moves the corrections whose words are still sung, and returns the others.
+fn Lyrics.follow_kept(edit self, words: Matching, kind: Kind) -> List<Waiting> {
+  var leaving = List<Waiting>()
+  for it in replace(edit @corrections, []) {
+    stood = words.stood.get(it.spot) else continue
+    var former = it.former
+    if kind is not :more_deleting and former.last() != stood { former.push(stood) }
+    if words.kept.get(it.spot) is some(spot) {
+      if kind is :typing { former.clear() }
+      @corrections.push(Correction { ..it, spot, former })
+    } else {
+      contexts = with_last(former, words.removed[it.spot], kind)
+      leaving.push(Waiting {
+        twins: words.twins(contexts),
+        contexts,
+        letter: it.letter,
+        is_stressed: it.is_stressed,
+        hidden_at: words.hidden.get(it.spot),
+        is_fresh: kind is not :typing,
+        sought: it.sought,
+      })
+    }
+  }
+
+  leaving
+}
+
+// If a deleted word's twin is cut later, it's the twin that's expected back. If keys go on to
+// delete the twin too, they're told apart by their places in the whole psalm.
 fn Lyrics.give_way_to_twins(edit self, words: Matching, kind: Kind) {
-  gone = Set.of(words.removed.values().map(it => it.uncounted()))
+  var gone = Set<Context>()
+  for spot, context in words.removed {
+    if not words.hidden.has(spot) { gone.add(context.uncounted()) }
+  }
+
   for edit it in @waiting {
     it.is_fresh = it.is_fresh and kind is not :typing
     if it.hidden_at is not none or not it.contexts.any(own => gone.has(own.uncounted())) {
       continue
     }
 
-    if it.is_fresh and kind is :more_deleting {
+    if it.is_fresh and gone.size == 1 {
       it.contexts.retain(own => own.is_in_whole)
     } else {
       it.contexts.clear()
@@ -328,20 +364,34 @@ fn Lyrics.give_way_to_twins(edit self, words: Matching, kind: Kind) {
   @waiting.retain(it => not it.contexts.is_empty())
 }
 
-fn with_newest(former: [Context], newest: Context) -> List<Context> {
-  [newest].list() + former.filter(it => it.uncounted() != newest.uncounted())
+// Adds the neighbors that a word had as it went. What goes at a stroke may be pasted anywhere, so
+// its place in that edit comes before its place in the psalm. If keys had left it no neighbors, it
+// isn't to be taken for any word that starts a line.
+fn with_last(take former: List<Context>, last: Context, kind: Kind) -> List<Context> {
+  if kind is not :more_deleting {
+    former.insert(former.size - 1, last)
+  } else if not last.is_alone() {
+    former.push(last)
+  }
+
+  former
 }
 
-// Adds the neighbors that a word had as it went. If the keys had left it none, it isn't to be taken
-// for any other that starts a line.
-fn with_last(former: [Context], last: Context, kind: Kind) -> List<Context> {
-  if kind is not :more_deleting { return [last].list() + former }
-  if last.is_alone() { former } else { former + [last] }
-}
-
-// Deleting may leave a twin between the same neighbors, but can't bring the word itself back.
 fn Waiting.found_in(self, words: Matching) -> Spot? {
-  if @hidden_at is some(letters) { return words.standing.get(letters) }
-  if @is_fresh { return none }
-  @contexts.filter_map(it => words.arrived.get(it)).first()
+  if @hidden_at is some(letters) {
+    return words.by_letters.get(letters) else words.arrival(@sought)
+  }
+
+  // Deleting may leave a twin between the same neighbors, but can't bring the word itself back.
+  if @is_fresh { none } else { words.arrival(@sought + @contexts, others: @twins) }
+}
+
+fn Waiting.back_at(self, spot: Spot, kind: Kind) -> Correction {
+  Correction {
+    spot,
+    letter: @letter,
+    is_stressed: @is_stressed,
+    former: if kind is :typing { [] } else { @contexts },
+    sought: if @hidden_at is none and @sought.is_empty() { @contexts } else { @sought },
+  }
 }

@@ -304,6 +304,14 @@ test "any direction, typed among any words, moves no correction" (
   expect_unmoved_by("\{{direction.join(" ")}}", text, corrected)
 }
 
+test "a direction in a refrain doesn't give it the correction of a repeat that was deleted" {
+  (word, at) = (each(0..3), each(0, 3, 4, 7, 8, 12))
+  var lyrics = flipped("for his love \{x}\nfor his love \{x}", word)
+  lyrics.paste(0, 17, "")
+  lyrics.type_keys(at, `{All}`)
+  expect lyrics.corrected() == ""
+}
+
 test "a stray brace elsewhere doesn't stop a direction from keeping the corrections" {
   var lyrics = flipped(`all all all {twice}`, 2)
   lyrics.type_keys(lyrics.text.size, each("\n\{", "\n}"))
@@ -462,7 +470,8 @@ fn Lyrics.delete(edit self, from: Int, to: Int, how: Deleting) {
     :by_words => {
       var left = size
       while left > 0 {
-        step = @text[from..from + left].find(' ').map(at => at + 1) else left
+        step =
+          @text.bytes[from..from + left].find_where(it => it.is_space()).map(at => at + 1) else left
         @paste(from, from + step, "")
         left -= step
       }
@@ -508,6 +517,14 @@ test "a correction that has come back stays, if its phrase is typed again later 
   expect lyrics.corrected() == "1:1:us"
 }
 
+test "a refrain that's moved doesn't take the correction of one that was deleted" {
+  var lyrics = flipped("O God\nfor ever\nO Lord\nfor ever\nend\n", 3)
+  lyrics.paste(0, 15, "")
+  lyrics.paste(0, 16, "")
+  lyrics.paste(4, 4, "O Lord\nfor ever\n")
+  expect lyrics.corrected() == ""
+}
+
 test "however two repeats of a refrain are deleted, pasting them back restores the right one" {
   (how, at) = (each(Deleting.selection, :backspace, :delete), each(0..11))
   text = "O God\nfor his love\nO Lord\nfor his love\nend"
@@ -542,6 +559,41 @@ test "a word is also known by the neighbors that it had once another was deleted
   lyrics.delete(8, 10, each(Deleting.selection, :backspace, :delete))
   lyrics.type_keys(8, "us")
   expect lyrics.corrected() == "0:2:us"
+}
+
+table Vocable | word: Str {
+  on          | "on"
+  me          | "me"
+  mercy       | "mercy"
+  he          | "he"
+  the         | "the"
+  colon       | ":"
+  row         | "\n"
+}
+
+test "in any words, one whose neighbors no other has gets its correction back" (
+  picks: List<Vocable>,
+  clicked: u8,
+  first: u8,
+  count: u8,
+  how: Deleting,
+  is_pasted: Bool,
+) {
+  typed = picks[..min(picks.size, 12)].map(it => "{it.word} ").list() + ["me"]
+  text = typed.join("")
+  all = Lyrics(text).syllables()
+  at = Int(clicked) % all.size
+  stood = matching.between(Passage(text), Passage(text), edits.between(text, text, none)).stood
+  if stood.count((_, it) => it.uncounted() == stood[all[at].spot].uncounted()) > 1 { return }
+  start = Int(first) % typed.size
+  (from, words) = (
+    typed[..start].join("").size,
+    typed[start..start + Int(count) % (typed.size - start) + 1].join(""),
+  )
+  var lyrics = flipped(text, at)
+  lyrics.delete(from, from + words.size, how)
+  if is_pasted { lyrics.paste(from, from, words) } else { lyrics.type_keys(from, words) }
+  expect (text, words, lyrics.scanned()) == (text, words, flipped(text, at).scanned())
 }
 
 data Saved { lyrics: Lyrics }
@@ -609,7 +661,8 @@ test "an earlier psalm keeps its divisions, and a correction that's hidden in a 
 
 // Opens these lyrics as if they'd been saved while a colon was punctuation, with one for each ";".
 fn reopened_with_colons(lyrics: Lyrics) -> Lyrics {
-  saved = json.encode(Saved { lyrics }).replace(`"stet_version":4`, `"stet_version":2`)
+  saved = json.encode(Saved { lyrics: Lyrics { ..lyrics, run: none } })
+    .replace(`"stet_version":4`, `"stet_version":2`)
   json.decode_saved<Saved>(saved.replace(";", ":")).lyrics
 }
 

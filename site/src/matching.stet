@@ -56,16 +56,21 @@ fn Passage.words(self) -> List<Placed> {
   found
 }
 
-// A word that's `removed` is only `hidden` if its letters are still there, in a direction or run
-// into another word. A word has `arrived` if it's new, or has a new neighbor, as when a line is
-// typed out again. `stood` has every word of the earlier text, and `standing` of the later.
 pub type Matching {
+  // The earlier text's words. One that isn't kept is removed, and may only be hidden, if its
+  // letters are still there in a direction or another word.
+  pub readonly stood: Map<Spot, Context>,
   pub readonly kept: Map<Spot, Spot> = Map(),
   pub readonly removed: Map<Spot, Context> = Map(),
   pub readonly hidden: Map<Spot, Extent> = Map(),
-  pub readonly arrived: Map<Context, Spot> = Map(),
-  pub readonly stood: Map<Spot, Context>,
-  pub readonly standing: Map<Extent, Spot>,
+
+  // The later text's. One has arrived if it's new, or has a new neighbor, as when a line is
+  // retyped.
+  stands: Map<Spot, Context>,
+  pub readonly by_letters: Map<Extent, Spot>,
+  by_context: Map<Context, List<Extent>> = Map(),
+  arrived: Map<Context, Spot> = Map(),
+  before_cursor: Map<Context, Spot> = Map(),
 }
 
 // A word that the edit didn't touch is followed by its letters, whatever is now beside it.
@@ -73,14 +78,22 @@ pub fn between(earlier: Passage, later: Passage, change: Edit) -> Matching {
   (before, after) = (earlier.words(), later.words())
   var matching = Matching {
     stood: numbered(before, true),
-    standing: Map.of(after, it => (it.letters, it.spot)),
+    stands: numbered(after, true),
+    by_letters: Map.of(after, it => (it.letters, it.spot)),
+  }
+
+  for word in after {
+    matching.by_context.get_or_insert(word.context, []).push(word.letters)
+    if word.letters.from < change.from + change.added {
+      matching.before_cursor[matching.stands[word.spot]] = word.spot
+    }
   }
 
   var replaced = List<Placed>()
   for word in before {
     match change.moved(word.letters) {
       none => replaced.push(word)
-      some(letters) => match matching.standing.get(letters) {
+      some(letters) => match matching.by_letters.get(letters) {
         some(spot) => matching.kept[word.spot] = spot
         none => matching.hidden[word.spot] = letters
       }
@@ -96,13 +109,30 @@ pub fn between(earlier: Passage, later: Passage, change: Edit) -> Matching {
     if matching.kept.get(word.spot) is some(spot) { was[spot] = word.context }
   }
 
-  in_whole = numbered(after, true)
   for spot, context in numbered(after.filter(it => was.get(it.spot) != it.context), false) {
     matching.arrived[context] = spot
-    matching.arrived[in_whole[spot]] = spot
+    matching.arrived[matching.stands[spot]] = spot
   }
 
   matching
+}
+
+// The word that has arrived in the first of these contexts to have one, leaving out some others.
+pub fn Matching.arrival(self, contexts: [Context], others: [Extent] = []) -> Spot? {
+  contexts
+    .filter_map(it => @arrived.get(it))
+    .first_where(spot => not others.any(it => @by_letters.get(it) == spot))
+}
+
+// Where the later text has words in these contexts.
+pub fn Matching.twins(self, contexts: [Context]) -> List<Extent> {
+  Set.of(contexts.flat_map(it => @by_context.get(it.uncounted()) else [])).keys()
+}
+
+// A word that has been typed in one of these contexts, if that comes before this word's own.
+pub fn Matching.better_than(self, spot: Spot, contexts: [Context]) -> Spot? {
+  own = contexts.find_where(it => it.uncounted() == @stands[spot].uncounted()) else contexts.size
+  contexts[..own].filter_map(it => @arrived.get(it) else @before_cursor.get(it)).first()
 }
 
 // Whole lines are matched first, so that a change in one line can't disturb another that has some
