@@ -312,6 +312,14 @@ test "a direction in a refrain doesn't give it the correction of a repeat that w
   expect lyrics.corrected() == ""
 }
 
+test "an open brace that leaves a word at its line's end doesn't give it a deleted word's correction" {
+  var lyrics = flipped("be with me\nwith me and thee \{Selah}", 2)
+  lyrics.paste(0, 11, "")
+  lyrics.type_keys(8, `{All}`)
+  lyrics.delete_keys(8, 5, true)
+  expect lyrics.corrected() == ""
+}
+
 test "a stray brace elsewhere doesn't stop a direction from keeping the corrections" {
   var lyrics = flipped(`all all all {twice}`, 2)
   lyrics.type_keys(lyrics.text.size, each("\n\{", "\n}"))

@@ -64,8 +64,7 @@ pub type Matching {
   pub readonly removed: Map<Spot, Context> = Map(),
   pub readonly hidden: Map<Spot, Extent> = Map(),
 
-  // The later text's. One has arrived if it's new, or has a new neighbor, as when a line is
-  // retyped.
+  // The later text's. One has arrived if it's new or has a new neighbor, as in a retyped line.
   stands: Map<Spot, Context>,
   pub readonly by_letters: Map<Extent, Spot>,
   by_context: Map<Context, List<Extent>> = Map(),
@@ -109,7 +108,11 @@ pub fn between(earlier: Passage, later: Passage, change: Edit) -> Matching {
     if matching.kept.get(word.spot) is some(spot) { was[spot] = word.context }
   }
 
-  for spot, context in numbered(after.filter(it => was.get(it.spot) != it.context), false) {
+  // A brace only hides a word's neighbors or shows them, which doesn't make it another word.
+  cut = earlier.text.bytes[change.from..change.to]
+  is_brace = concat([cut, later.text.bytes[change.from..change.from + change.added]]) is ['{' | '}']
+  come = after.filter(it => was.get(it.spot) != it.context and not (is_brace and was.has(it.spot)))
+  for spot, context in numbered(come, false) {
     matching.arrived[context] = spot
     matching.arrived[matching.stands[spot]] = spot
   }
