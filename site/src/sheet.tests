@@ -369,3 +369,17 @@ test "a verse number's letter is shown with it, and isn't sung" {
   expect tab.texts(css(".first_half [id$='-0'] .letters")) == ["be", "Serve", "A"]
   expect not tab.has_text(css("main"), "Spell out") and tab.count(css(".flag-count")) == 0
 }
+
+test "the help explains lettered numbers, hyphens, replaced words and the keys that undo" {
+  tab = open_with("")
+  tab.click("How the lines are read")
+  for words in [
+    "“1b be glad”",
+    "sal-va-tion",
+    "straight after a direction",
+    "same word beside it",
+    "Ctrl+Z",
+  ] {
+    expect tab.has_text(css(".words-panel details"), words)
+  }
+}

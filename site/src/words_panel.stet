@@ -33,11 +33,14 @@ pub view WordsPanel() {
         <li>"A verse with an odd line ends in a group of three, whose first line dips at a †."</li>
         <li>"To choose for yourself, end a first half with * and a dipping line with † or +."</li>
         <li>
-          "A colon that stands alone is read as a *, as in the Prayer Book’s “my shepherd : therefore”. It needs a space before it, and a space or the row’s end after it. It always parts the line, so one that’s meant as punctuation should touch its word."
+          "A colon that stands alone is read as a *, as in the Prayer Book’s “my shepherd : therefore”. It needs a space before it, and a space or the row’s end after it. It always parts the line, so one that’s meant as punctuation should touch its word, or come straight after a direction, as in “Lord \{Selah}:”."
         </li>
         <li>"Punctuation after a sign is printed before it, unless it touches the next word."</li>
         <li>
           "Digits that start a line are its verse number, and aren’t sung, even in “40 years long”. Any other digit, or an &, is flagged until you spell it out or remove it."
+        </li>
+        <li>
+          "A small letter from a to e is part of the number, as in “1b be glad”, if a space, a full stop or the row’s end follows it. So type a space in “1 a fire”."
         </li>
         <li>
           "Start a row with R., ℟ or (R.) and a space to make it a response. It’s just that one row, so part it with * or † if it’s long."
@@ -50,8 +53,15 @@ pub view WordsPanel() {
         </li>
         <li>"Write crownèd to sound an e, heav’n to drop one, and presént to place a stress."</li>
         <li>
+          "A word typed in as many hyphenated parts as it has syllables, like sal-va-tion, has a note for each, and that word’s stresses. That goes for well-tuned too, so check it. Other hyphenated words are read a part at a time."
+        </li>
+        <li>
           "An ’s has a note of its own in words like prince’s and church’s. Join it by hand in one like Enoch’s."
         </li>
+        <li>
+          "A correction stays with its word as you edit beside it, and comes back if you put the word back between the same neighbors. Words that replace it take it only if they have the same word, with the same word beside it."
+        </li>
+        <li>"Ctrl+Z and Ctrl+Shift+Z do just what the Undo and Redo buttons do."</li>
       </ul>
     </details>
   </div>
