@@ -244,7 +244,6 @@ pub fn cut_number(row: Str) -> (Str, Str) {
   (digits, after) = (row[..size], row[size..])
   if size > 0 and after.bytes is ['a'..='e'] | ['a'..='e', ' ' | '.', ..] {
     past = row[size + 1..]
-    proof letters.of_number(".")
     return (row[..size + 1], past.strip_prefix(".") else past)
   }
 
