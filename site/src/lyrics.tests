@@ -1,3 +1,5 @@
+import ./short_rows { short_rows }
+
 fn Lyrics.syllables(self) -> List<Syllable> {
   var all = List<Syllable>()
   for index, line in verses.lines(@text) { all.append(syllables.of_line(line, index, @divisions)) }
@@ -357,13 +359,10 @@ test "a colon that's typed or deleted a key at a time leaves a correction on its
 // Every verse of two to four of these words, with or without a colon after its second.
 fn short_verses() -> List<Text> {
   var found = List<Text>()
-  for size in 2..=4 {
-    for code in 0..3.pow(size) {
-      words = List.filled_by(size, at => ["me", "with", "on"][code / 3.pow(at) % 3])
-      found.push(words.join(" "))
-      if size > 2 {
-        found.push("{words[..2].join(" ")} : {words[2..].join(" ")}")
-      }
+  for words in short_rows(["me", "with", "on"], 4) {
+    if words.size > 1 { found.push(words.join(" ")) }
+    if words.size > 2 {
+      found.push("{words[..2].join(" ")} : {words[2..].join(" ")}")
     }
   }
 
@@ -616,6 +615,10 @@ fn reopened(earlier: LyricsV1) -> Lyrics {
 // Each word of a row is different, so that it can be told by its text.
 const names = ["ax", "ex", "ix", "ox", "ux"]
 
+fn with_names(keys: [Str]) -> Text {
+  List.filled_by(keys.size, at => keys[at].replace("word", names[at])).join("")
+}
+
 // Corrects every word that the old page sang, and stresses only the one that's named.
 fn corrected_earlier(text: Str, stressed: Str) -> LyricsV1 {
   var corrections = List<Correction>()
@@ -637,16 +640,13 @@ fn corrected_earlier(text: Str, stressed: Str) -> LyricsV1 {
 test "in any short row that was saved earlier, each word that's still sung keeps its own correction" {
   set_time_limit(120s)
   keys: List<Str> = ["word ", "R. ", "℟ ", "* ", ": ", "1", "\{", "}"]
-  for size in 1..=5 {
-    for code in 0..keys.size.pow(size) {
-      picks = List.filled_by(size, at => keys[code / keys.size.pow(at) % keys.size])
-      row = List.filled_by(size, at => picks[at].replace("word", names[at])).join("")
-      for name in names.filter(it => row.contains(it)).list() + ["end"] {
-        lyrics = reopened(corrected_earlier("{row}\nand end", name))
-        for it in lyrics.syllables() {
-          expect (row, lyrics.is_corrected(it), lyrics.is_stressed(it))
-            == (row, true, it.text.contains(name))
-        }
+  for picks in short_rows(keys, 5) {
+    row = with_names(picks)
+    for name in names.filter(it => row.contains(it)).list() + ["end"] {
+      lyrics = reopened(corrected_earlier("{row}\nand end", name))
+      for it in lyrics.syllables() {
+        expect (row, lyrics.is_corrected(it), lyrics.is_stressed(it))
+          == (row, true, it.text.contains(name))
       }
     }
   }
@@ -679,26 +679,23 @@ fn opened(saved: Str) -> Lyrics { json.decode_saved<Saved>("\{\"lyrics\":{saved}
 test "in any short row that was saved before colons were signs, each word keeps its own correction" {
   set_time_limit(120s)
   keys: List<Str> = ["word", " ", " ; ", ";", "R. ", "*", "1", `{x}`]
-  for size in 1..=5 {
-    for code in 0..keys.size.pow(size) {
-      picks = List.filled_by(size, at => keys[code / keys.size.pow(at) % keys.size])
-      row = List.filled_by(size, at => picks[at].replace("word", names[at])).join("")
-      if not row.has(';') { continue }
-      var earlier = Lyrics("{row}\nand ; end")
-      for at, it in earlier.syllables() {
-        earlier.corrections.push(Correction {
-          spot: it.spot,
-          letter: it.vowel,
-          is_stressed: at % 2 == 0,
-        })
-      }
+  for picks in short_rows(keys, 5) {
+    row = with_names(picks)
+    if not row.has(';') { continue }
+    var earlier = Lyrics("{row}\nand ; end")
+    for at, it in earlier.syllables() {
+      earlier.corrections.push(Correction {
+        spot: it.spot,
+        letter: it.vowel,
+        is_stressed: at % 2 == 0,
+      })
+    }
 
-      lyrics = reopened_with_colons(earlier)
-      expect lyrics.text == earlier.text.replace(";", ":")
-      expect lyrics.syllables().size == earlier.corrections.size
-      for at, it in lyrics.syllables() {
-        expect (row, lyrics.is_corrected(it), lyrics.is_stressed(it)) == (row, true, at % 2 == 0)
-      }
+    lyrics = reopened_with_colons(earlier)
+    expect lyrics.text == earlier.text.replace(";", ":")
+    expect lyrics.syllables().size == earlier.corrections.size
+    for at, it in lyrics.syllables() {
+      expect (row, lyrics.is_corrected(it), lyrics.is_stressed(it)) == (row, true, at % 2 == 0)
     }
   }
 }
@@ -730,25 +727,22 @@ fn reopened_from_version_3(lyrics: Lyrics) -> Lyrics {
 test "in any short row that version 3 saved, each word keeps its own correction" {
   set_time_limit(120s)
   keys: List<Str> = ["word", " ", ":", "R. ", "1", "\{x}\t", "\n}"]
-  for size in 1..=5 {
-    for code in 0..keys.size.pow(size) {
-      picks = List.filled_by(size, at => keys[code / keys.size.pow(at) % keys.size])
-      row = List.filled_by(size, at => picks[at].replace("word", names[at])).join("")
-      var earlier = Lyrics("{row} and\nend")
-      for at, it in earlier.syllables() {
-        earlier.corrections.push(Correction {
-          spot: it.spot,
-          letter: it.vowel,
-          is_stressed: at % 2 == 0,
-        })
-      }
+  for picks in short_rows(keys, 5) {
+    row = with_names(picks)
+    var earlier = Lyrics("{row} and\nend")
+    for at, it in earlier.syllables() {
+      earlier.corrections.push(Correction {
+        spot: it.spot,
+        letter: it.vowel,
+        is_stressed: at % 2 == 0,
+      })
+    }
 
-      lyrics = reopened_from_version_3(earlier)
-      expect lyrics.text == earlier.text.replace("\t", "")
-      expect lyrics.syllables().size == earlier.corrections.size
-      for at, it in lyrics.syllables() {
-        expect (row, lyrics.is_corrected(it), lyrics.is_stressed(it)) == (row, true, at % 2 == 0)
-      }
+    lyrics = reopened_from_version_3(earlier)
+    expect lyrics.text == earlier.text.replace("\t", "")
+    expect lyrics.syllables().size == earlier.corrections.size
+    for at, it in lyrics.syllables() {
+      expect (row, lyrics.is_corrected(it), lyrics.is_stressed(it)) == (row, true, at % 2 == 0)
     }
   }
 }

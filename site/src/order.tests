@@ -1,3 +1,5 @@
+import ./short_rows { short_rows }
+
 // Gives each line of the sheet, with "R:" before a response's and "r:" before a repeat's.
 fn sung(text: Str) -> Text {
   reading = verses.read(text)
@@ -105,17 +107,14 @@ test "a response's directions aren't in its repeats" {
 test "any short row shows each direction once, and apart from its signs reads as it was typed" {
   set_time_limit(120s)
   keys: List<Str> = ["a", " ", "†", "“", `{x}`, "\u{e33}"]
-  for size in 1..=6 {
-    for code in 0..keys.size.pow(size) {
-      picks = List.filled_by(size, at => keys[code / keys.size.pow(at) % keys.size])
-      (row, shown) = (picks.join(""), with_directions(picks.join("")).join("").replace("†", ""))
-      if shown.is_empty() { continue }
-      bare = row.replace(" ", "").replace("†", "")
-      expect shown.count(`{x}`) == row.count(`{x}`)
-        and shown.replace(`{x}`, "") == bare.replace(`{x}`, "")
+  for picks in short_rows(keys, 6) {
+    (row, shown) = (picks.join(""), with_directions(picks.join("")).join("").replace("†", ""))
+    if shown.is_empty() { continue }
+    bare = row.replace(" ", "").replace("†", "")
+    expect shown.count(`{x}`) == row.count(`{x}`)
+      and shown.replace(`{x}`, "") == bare.replace(`{x}`, "")
 
-      // Punctuation after a sign goes back to its word, and a Thai vowel clings to a space.
-      if not picks.has("†") and not picks.has("\u{e33}") { expect shown == bare }
-    }
+    // Punctuation after a sign goes back to its word, and a Thai vowel clings to a space.
+    if not picks.has("†") and not picks.has("\u{e33}") { expect shown == bare }
   }
 }

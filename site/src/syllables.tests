@@ -1,3 +1,4 @@
+import ./short_rows { short_rows }
 import ./verses
 
 const lexicon_text: [u8] = embed "english/lexicon.txt"
@@ -180,17 +181,14 @@ fn as_sung(text: Str) -> List<Text> {
 test "in any short row, a direction at a space or between a word and its colon changes no notes" {
   set_time_limit(120s)
   keys: List<Str> = ["still", " ", ":", "*", "R.", "1", `{y}`]
-  for size in 1..=5 {
-    for code in 0..keys.size.pow(size) {
-      row = List.filled_by(size, at => keys[code / keys.size.pow(at) % keys.size])
-      for at in 1..size {
-        takes_colons_space = row[at - 1] == " " and row[at] == ":"
-        is_between = row[at - 1] == " " or row[at] == " " or row[at - 1..=at] == ["still", ":"]
-        if takes_colons_space or not is_between { continue }
-        (before, after) = (row[..at].join(""), "{row[at..].join("")}waters\nand end")
-        expect (before, after, as_sung("Lord {before}\{x}{after}"))
-          == (before, after, as_sung("Lord {before}{after}"))
-      }
+  for row in short_rows(keys, 5) {
+    for at in 1..row.size {
+      takes_colons_space = row[at - 1] == " " and row[at] == ":"
+      is_between = row[at - 1] == " " or row[at] == " " or row[at - 1..=at] == ["still", ":"]
+      if takes_colons_space or not is_between { continue }
+      (before, after) = (row[..at].join(""), "{row[at..].join("")}waters\nand end")
+      expect (before, after, as_sung("Lord {before}\{x}{after}"))
+        == (before, after, as_sung("Lord {before}{after}"))
     }
   }
 }

@@ -1,3 +1,5 @@
+import ./short_rows { short_rows }
+
 fn signs(text: Str) -> Text {
   lines(text).map(line => "{line.keys().join(" ")}{line.part.sign}").join("/")
 }
@@ -68,12 +70,9 @@ fn as_shown(text: Str) -> List<(Text, Part, Bool, Text)> {
 test "any short row is read as it is with a * typed for each colon that stands alone" {
   set_time_limit(120s)
   keys: List<Str> = ["a", " ", ":", "†", "“", "1", "R.", `{ : }`]
-  for size in 1..=5 {
-    for code in 0..keys.size.pow(size) {
-      row = List.filled_by(size, at => keys[code / keys.size.pow(at) % keys.size])
-      if not row.has(":") { continue }
-      expect as_shown("b\n{row.join("")}\n2 c\nd") == as_shown("b\n{retyped_by_hand(row)}\n2 c\nd")
-    }
+  for row in short_rows(keys, 5) {
+    if not row.has(":") { continue }
+    expect as_shown("b\n{row.join("")}\n2 c\nd") == as_shown("b\n{retyped_by_hand(row)}\n2 c\nd")
   }
 }
 
@@ -128,16 +127,8 @@ fn expect_paired_by_verse(stanza: [Row]) {
 test "each verse of any short stanza is sung as it would be alone, with no number" {
   set_time_limit(120s)
   (endings, longest) = each((["", "*", "†"].list(), 5), ([""].list(), 10))
-  kinds = 2 * endings.size
-  for size in 1..=longest {
-    for code in 0..kinds.pow(size) {
-      picks = List.filled_by(size, at => code / kinds.pow(at) % kinds)
-      expect_paired_by_verse(picks.map(it => Row {
-        has_number: it % 2 == 1,
-        sign: endings[it / 2],
-      }))
-    }
-  }
+  kinds = endings.flat_map(sign => [false, true].map(has_number => Row { has_number, sign }))
+  for stanza in short_rows(kinds, longest) { expect_paired_by_verse(stanza) }
 }
 
 test "a verse's number is kept apart from its words" {
@@ -190,13 +181,11 @@ test "any short row is read as if its directions were spaces" {
   set_time_limit(120s)
   direction = `{R. 2 * & {a}`
   keys: List<Str> = ["a", " ", "*", ",", "1", "R.", direction]
-  for size in 1..=5 {
-    for code in 0..keys.size.pow(size) {
-      row = List.filled_by(size, at => keys[code / keys.size.pow(at) % keys.size]).join("")
-      spaced = row.replace(direction, " ")
-      if spaced.is_blank() { continue }
-      expect lines("b\n{row}\nc") == lines("b\n{spaced}\nc")
-    }
+  for picks in short_rows(keys, 5) {
+    row = picks.join("")
+    spaced = row.replace(direction, " ")
+    if spaced.is_blank() { continue }
+    expect lines("b\n{row}\nc") == lines("b\n{spaced}\nc")
   }
 }
 
@@ -251,11 +240,8 @@ fn modeled_lines(row: [Str]) -> List<Text> {
 test "any short row with a word shows all its punctuation, each mark on the line that it belongs to" {
   set_time_limit(120s)
   keys: List<Str> = ["a", " ", "*", "†", ";", "“"]
-  for size in 1..=6 {
-    for code in 0..keys.size.pow(size) {
-      row = List.filled_by(size, at => keys[code / keys.size.pow(at) % keys.size])
-      expect lines(row.join("")).map(line => typed(line).replace(" ", "")) == modeled_lines(row)
-    }
+  for row in short_rows(keys, 6) {
+    expect lines(row.join("")).map(line => typed(line).replace(" ", "")) == modeled_lines(row)
   }
 }
 
@@ -293,19 +279,17 @@ test "every kind of space parts words" {
 test "in any short row, a letter is in the verse number just where the lectionary means it to be" {
   set_time_limit(120s)
   keys: List<Str> = ["1", "a", "e", "f", "A", " ", ".", ",", "*"]
-  for size in 1..=5 {
-    for code in 0..keys.size.pow(size) {
-      row = List.filled_by(size, at => keys[code / keys.size.pow(at) % keys.size]).join("").trim()
-      digits = row.bytes.skip(0, ascii_set("1"))
-      (letter, next) = (row.get(digits) else ' ', row.get(digits + 1) else ' ')
-      found = lines("x\ny\nz\n{row}\nv\nw")
-      if digits == 0 or letter is not 'a' | 'e' or next is not ' ' | '.' {
-        expect (row, found.all(it => it.number.bytes.all(byte => byte.is_digit()))) == (row, true)
-      } else {
-        plain = lines("x\ny\nz\n7.{row[min(digits + 2, row.size)..].replace(",", ";")}\nv\nw")
-        expect found.map(it => (it.number, it.part, typed(it).replace(",", ";")))
-          == plain.map(it => (it.number.replace("7", row[..digits + 1]), it.part, typed(it)))
-      }
+  for picks in short_rows(keys, 5) {
+    row = picks.join("").trim()
+    digits = row.bytes.skip(0, ascii_set("1"))
+    (letter, next) = (row.get(digits) else ' ', row.get(digits + 1) else ' ')
+    found = lines("x\ny\nz\n{row}\nv\nw")
+    if digits == 0 or letter is not 'a' | 'e' or next is not ' ' | '.' {
+      expect (row, found.all(it => it.number.bytes.all(byte => byte.is_digit()))) == (row, true)
+    } else {
+      plain = lines("x\ny\nz\n7.{row[min(digits + 2, row.size)..].replace(",", ";")}\nv\nw")
+      expect found.map(it => (it.number, it.part, typed(it).replace(",", ";")))
+        == plain.map(it => (it.number.replace("7", row[..digits + 1]), it.part, typed(it)))
     }
   }
 }
@@ -313,19 +297,17 @@ test "in any short row, a letter is in the verse number just where the lectionar
 test "in any short row, each sung word is found where it was typed" {
   set_time_limit(120s)
   keys: List<Str> = ["b", " ", "1", " R.", " : ", `{b é}`, "\r\n", "R"]
-  for size in 1..=5 {
-    for code in 0..keys.size.pow(size) {
-      text = List.filled_by(size, at => keys[code / keys.size.pow(at) % keys.size]).join("")
-      reading = read(text)
-      for line, extents in reading.extents(text) {
-        expect extents.size == reading.lines[line].words.size
-        for at, it in extents {
-          // Changing the letters there changes that word.
-          expect text[it.from..it.to] == reading.lines[line].words[at].letters.join("")
-          changed = lines("{text[..it.from]}z{text[it.to..]}").flat_map(other => other.keys())
-          expect (text, changed[reading.lines[..line].sum(other => other.words.size) + at])
-            == (text, "z")
-        }
+  for picks in short_rows(keys, 5) {
+    text = picks.join("")
+    reading = read(text)
+    for line, extents in reading.extents(text) {
+      expect extents.size == reading.lines[line].words.size
+      for at, it in extents {
+        // Changing the letters there changes that word.
+        expect text[it.from..it.to] == reading.lines[line].words[at].letters.join("")
+        changed = lines("{text[..it.from]}z{text[it.to..]}").flat_map(other => other.keys())
+        expect (text, changed[reading.lines[..line].sum(other => other.words.size) + at])
+          == (text, "z")
       }
     }
   }
