@@ -1,6 +1,6 @@
 import test_tabs { css, open_tab }
 import ./helpers {
-  accented, click_syllable, corrected, lead_ins, open_with, open_with_pasted, stressed, turns,
+  accented, box, click_syllable, corrected, lead_ins, open_with, open_with_pasted, stressed, turns,
 }
 
 with test_tabs
@@ -47,7 +47,7 @@ test "two numbered verses of three lines each have the whole tune, and no gap be
   expect tab.texts(css(".second_half .accent .letters")) == ["fear", "shrink"]
   expect tab.count(css(".opens-stanza")) == 1
 
-  tab.type("Words of the psalm", words.replace("1 ", "").replace("2 ", ""))
+  tab.type(box, words.replace("1 ", "").replace("2 ", ""))
   expect tab.texts(css(".line .sign")) == ["*", "*", "*"]
   expect tab.texts(css(".second_half .accent .letters")) == ["va", "strength", "shrink"]
 }
@@ -61,7 +61,7 @@ test "punctuation that's typed after a sign is shown before it" {
   )
   expect tab.texts(css(".line :is(.text, .sign)")).join(" ")
     == "The Lord is my shep herd; * I shall not want."
-  tab.type("Words of the psalm", "He said * “Be still.”")
+  tab.type(box, "He said * “Be still.”")
   expect tab.texts(css(".line :is(.text, .sign)")) == ["He", "said", "*", "“Be", "still.”"]
 }
 
@@ -92,13 +92,10 @@ test "hints about breaking lines change no mark, wherever they are in the words"
   hint = each("\u{ad}", "\u{2060}")
   words = "1 my shepherd, *\n\n12 his name’s sake"
   marks = css(".verse-number, .sign, .word, .syllable, .accent, .lead_in, .turn")
-  tab = open_with(words)
-  plain = tab.texts(marks)
+  plain = open_with(words).texts(marks)
   var hinted = ""
   for c in words.chars { hinted.add("{c}{hint}") }
-  tab.type("Words of the psalm", "")
-  tab.paste("Words of the psalm", hinted)
-  expect tab.texts(marks) == plain
+  expect open_with_pasted(hinted).texts(marks) == plain
 }
 
 test "arrows follow the tune up and down" {
@@ -131,7 +128,7 @@ test "the arrow keys move along a line, even one that has just shrunk" {
   tab = open_with("I will lift up mine eyes")
   tab.press_in(css("#syllable-0-0"), "end")
   expect tab.is_focused(css("#syllable-0-5"))
-  tab.type("Words of the psalm", "I will lift")
+  tab.type(box, "I will lift")
   tab.press_in(css(".syllable[tabindex='0']"), "left")
   tab.press("enter")
   expect corrected(tab) == ["will"]
@@ -164,8 +161,7 @@ test "every panel and layout fits a phone" {
 test "a response and a long direction fit a phone, and the paper" {
   set_time_limit(120s)
   long = "\{{"Slowly".repeat(12)} and then softly}"
-  tab = open_with("")
-  tab.paste("Words of the psalm", "R.\n{long}\nR. {long} I shall not want * {long}\nR.")
+  tab = open_with_pasted("R.\n{long}\nR. {long} I shall not want * {long}\nR.")
   tab.resize(360, 740)
   for layout in ["Marks", "Notes"] {
     tab.click(layout)
@@ -181,7 +177,7 @@ test "a line that wraps keeps its ending on one row" {
   for width in 320..420 by 20 {
     tab.resize(width, 740)
     boxes = tab.bounding_boxes(css(".syllable:not(.reciting)"))
-    expect boxes.size == 4 and boxes.all(box => (box.y - boxes[0].y).abs() < 4.0)
+    expect boxes.size == 4 and boxes.all(it => (it.y - boxes[0].y).abs() < 4.0)
   }
 }
 

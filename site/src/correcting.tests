@@ -1,6 +1,6 @@
 import test_tabs { css, role }
 import ./helpers {
-  accented, click_syllable, corrected, lead_ins, open_with, open_with_pasted, stressed,
+  accented, box, click_syllable, corrected, lead_ins, open_with, open_with_pasted, stressed,
 }
 
 with test_tabs
@@ -38,11 +38,9 @@ test "corrections are counted, and clearing them can be undone" {
 test "a correction follows its word when a verse is typed above it" {
   tab = open_with("I shall not want")
   click_syllable(tab, 0, 2)
-  tab.type("Words of the psalm", "It is not so;\nand I shall not want.")
+  tab.type(box, "It is not so;\nand I shall not want.")
   expect tab.attribute(css(".corrected"), "id") == "syllable-1-3"
 }
-
-const box = "Words of the psalm"
 
 test "a verse that's pasted over another takes no correction, and Ctrl+Z brings it back" {
   set_time_limit(120s)

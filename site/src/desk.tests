@@ -1,5 +1,5 @@
 import test_tabs { BrowserTab, css, open_blank_tab, open_tab, role, wait }
-import ./helpers { click_syllable, corrected, open_with }
+import ./helpers { box, click_syllable, corrected, open_with, open_with_pasted }
 
 with test_tabs
 
@@ -21,9 +21,9 @@ test "a new psalm is listed in order, and is still open and corrected after a re
   tab = open_tab("/")
   tab.click("Choose a tune")
   pick(tab, "New psalm")
-  expect tab.is_focused("Title") and tab.value("Words of the psalm") == ""
+  expect tab.is_focused("Title") and tab.value(box) == ""
   tab.type("Title", "Psalm 51:1-4")
-  tab.type("Words of the psalm", "Have mercy upon me")
+  tab.type(box, "Have mercy upon me")
   click_syllable(tab, 0, 5)
   tab.click("Choose a tune")
   tab.click("Tone II")
@@ -72,8 +72,8 @@ test "deleting asks first, and the last psalm gives way to a blank one" {
 test "undo takes back a tune, a click and a burst of typing, one at a time" {
   tab = open_with("O")
   wait(2s)
-  tab.type("Words of the psalm", "O pra")
-  tab.type("Words of the psalm", "O praise him")
+  tab.type(box, "O pra")
+  tab.type(box, "O praise him")
   click_syllable(tab, 0, 2)
   tab.click("Choose a tune")
   tab.click("Tone II")
@@ -145,7 +145,7 @@ fn use(tab: BrowserTab, control: Control) {
   if control is :tune_name | :flat { tab.click("Shape the tune") }
   match control {
     :title => tab.type("Title", "E")
-    :words => tab.type("Words of the psalm", "O")
+    :words => tab.type(box, "O")
     :stress => click_syllable(tab, 0, 1)
     :estimates => tab.click("Go back to the estimates")
     :division => {
@@ -177,7 +177,7 @@ test "no control erases newer work on the psalm, and the tab catches up with it"
   tab = open_for_any_control()
   behind_its_back(tab, other => {
     other.type("Title", "The Shepherd")
-    other.type("Words of the psalm", "I shall not want for ever")
+    other.type(box, "I shall not want for ever")
     click_syllable(other, 0, 2)
     other.click("Shape the tune")
     other.click("More accents, first half")
@@ -206,13 +206,28 @@ test "newer work on another psalm stops no control, and is kept" {
   expect corrected(tab) == ["I"]
 }
 
+fn open_saved(psalter: Str) -> BrowserTab {
+  tab = open_blank_tab()
+  tab.store(:local, "psalter", psalter)
+  tab.visit("/")
+  tab
+}
+
+// Checks an old psalm as it first opens, and then after each of two saves in today's form.
+fn expect_at_each_opening(psalter: Str, check: fn(BrowserTab)) {
+  tab = open_saved(psalter)
+  for title in ["A", "B", "C"] {
+    check(tab)
+    tab.type("Title", title)
+    tab.reload()
+  }
+}
+
 // The page saved this before it read verse numbers, punctuation after a sign or a sounded 's.
 const saved_earlier = `{"psalms":[[1,{"title":"Psalm 119:9-16","lyrics":{"text":"1 Sing of the prince's*; and the judge’s\nEnoch's 1000 sons & Jesse's\n2 the church's one hope *;\n;\nand Moses's law","divisions":{"judge's":[0,3],"enoch's":[0]},"corrections":[{"spot":{"line":0,"word":3},"letter":2,"is_stressed":false},{"spot":{"line":1,"word":1},"letter":2,"is_stressed":true},{"spot":{"line":2,"word":3},"letter":4,"is_stressed":true},{"spot":{"line":3,"word":2},"letter":0,"is_stressed":true},{"spot":{"line":4,"word":1},"letter":3,"is_stressed":true},{"spot":{"line":1,"word":2},"letter":4,"is_stressed":true}],"waiting":[]},"tune":{"name":"Tone V","first_half":{"reciting":7,"lead_ins":[],"accents":[{"note":{"pitch":8},"following":{"pitch":7}}]},"second_half":{"reciting":7,"lead_ins":[],"accents":[{"note":{"pitch":8},"following":{"pitch":6}},{"note":{"pitch":7},"following":{"pitch":5}}]},"has_b_flat":false}}]],"next_id":3,"spare_tunes":[]}`
 
 test "a psalm that an earlier version saved has all its words, divisions and corrections" {
-  tab = open_blank_tab()
-  tab.store(:local, "psalter", saved_earlier)
-  tab.visit("/")
+  tab = open_saved(saved_earlier)
   expect heading(tab) == "Psalm 119:9-16, Tone V" and not tab.is_visible(role(:alert))
   expect tab.texts(css(".letters")).join("")
     == "Singoftheprince'sandthejudge’sEnoch's1000sonsJesse'sthechurch'sonehopeandMoses'slaw"
@@ -231,18 +246,13 @@ const saved_with_cues = `{"psalms":[[0,{"title":"Psalm 23","lyrics":{"text":"R. 
 
 test "a psalm that was saved with its cues sung keeps its corrections, however often it's saved again" {
   set_time_limit(120s)
-  tab = open_blank_tab()
-  tab.store(:local, "psalter", saved_with_cues)
-  tab.visit("/")
-  for title in ["A", "B", "C"] {
+  expect_at_each_opening(saved_with_cues, tab => {
     expect tab.count(css(".line")) == 4 and corrected(tab) == ["my", "my", "are"]
     expect tab.count(
       css(":is(#syllable-0-3, #syllable-1-3, #syllable-2-3).corrected[aria-pressed=true]")
     ) == 3
     expect tab.is_visible("2 stresses corrected, shown in blue.")
-    tab.type("Title", title)
-    tab.reload()
-  }
+  })
 }
 
 // The page saved this while a colon was punctuation, with "my", "can", "He" and "me" corrected.
@@ -250,17 +260,12 @@ const saved_with_colons = `{"psalms":[[0,{"title":"Psalm 23","lyrics":{"stet_ver
 
 test "a psalm that was saved with colons opens parted at them, with its corrections where they were" {
   set_time_limit(120s)
-  tab = open_blank_tab()
-  tab.store(:local, "psalter", saved_with_colons)
-  tab.visit("/")
-  for title in ["A", "B", "C"] {
+  expect_at_each_opening(saved_with_colons, tab => {
     expect tab.count(css(".line")) == 4 and corrected(tab) == ["my", "can", "He", "me"]
     expect tab.texts(css(".corrected[aria-pressed=false] .letters")) == ["can"]
     expect tab.texts(css("#syllable-3-2.corrected .letters")) == ["me"]
-    expect tab.value("Words of the psalm").count(" : ") == 2
-    tab.type("Title", title)
-    tab.reload()
-  }
+    expect tab.value(box).count(" : ") == 2
+  })
 }
 
 // The page saved this while the letter of "2a" was sung, with "Serve" corrected.
@@ -268,14 +273,9 @@ const saved_with_letters = `{"psalms":[[0,{"title":"Psalm 23","lyrics":{"stet_ve
 
 test "a psalm that was saved with its numbers' letters sung has its correction on the same word" {
   set_time_limit(120s)
-  tab = open_blank_tab()
-  tab.store(:local, "psalter", saved_with_letters)
-  tab.visit("/")
-  for title in ["A", "B", "C"] {
+  expect_at_each_opening(saved_with_letters, tab => {
     expect tab.texts(css("#syllable-2-0.corrected")) == ["Serve"] and corrected(tab).size == 1
-    tab.type("Title", title)
-    tab.reload()
-  }
+  })
 }
 
 test "the page opens on damaged data, and works on when storage is full" {
@@ -409,8 +409,6 @@ test "tunes, corrections and undo agree with a plain model" {
   expect_as_modeled(steps)
 }
 
-const box = "Words of the psalm"
-
 test "Ctrl+Z in a field, after the Undo button, doesn't bring deleted words back twice" {
   set_time_limit(120s)
   tab = open_tab("/")
@@ -471,8 +469,7 @@ test "Ctrl+Z and Ctrl+Shift+Z leave the cursor by the words that changed, even i
   set_time_limit(120s)
   row = "his mercy’s for ever\n"
   is_redone = each(false, true)
-  tab = open_with("")
-  tab.paste(box, "O {row}{row}{row}")
+  tab = open_with_pasted("O {row}{row}{row}")
   wait(2s)
   for key in ["control+home", "down", "shift+down", "backspace", "control+end", "control+z"] {
     tab.press(key)

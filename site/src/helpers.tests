@@ -1,16 +1,19 @@
 // Steps and questions that the page tests share.
 import test_tabs { BrowserTab, css, open_tab }
 
+// The label of the box of words.
+pub const box = "Words of the psalm"
+
 pub fn open_with(words: Str) -> BrowserTab {
   tab = open_tab("/")
-  tab.type("Words of the psalm", words)
+  tab.type(box, words)
   tab
 }
 
 // Typing a key at a time is slow, and she pastes these.
 pub fn open_with_pasted(words: Str) -> BrowserTab {
   tab = open_with("")
-  tab.paste("Words of the psalm", words)
+  tab.paste(box, words)
   tab
 }
 

@@ -1,5 +1,5 @@
 import test_tabs { BrowserTab, css, role, wait }
-import ./helpers { open_with }
+import ./helpers { box, open_with }
 
 with test_tabs
 
@@ -41,7 +41,7 @@ test "playing ends at Stop, at another psalm, or when the words are gone" {
   tab.click(role(:menuitemradio, "Psalm 100"))
   wait(500ms)
   tab.click("Listen")
-  tab.type("Words of the psalm", "")
+  tab.type(box, "")
   wait(5s)
   expect tab.is_disabled("Listen")
 }

@@ -1,5 +1,5 @@
 import test_tabs { BrowserTab, css, wait }
-import ./helpers { accented, click_syllable, corrected, open_with, open_with_pasted }
+import ./helpers { accented, box, click_syllable, corrected, open_with, open_with_pasted }
 
 with test_tabs
 
@@ -96,7 +96,7 @@ test "a click on any copy corrects them all, through Undo, another tune, a reloa
   tab.click("Tone VIII")
   tab.reload()
   expect_want_corrected(tab)
-  tab.type("Words of the psalm", shepherd.replace("shepherd", "keeper"))
+  tab.type(box, shepherd.replace("shepherd", "keeper"))
   expect_want_corrected(tab)
   expect lines(tab).count(it => it == "TheLordismykeeper") == 3
 }
@@ -154,7 +154,7 @@ test "a digit in a response is warned of on every copy, and counted once" {
   expect tab.texts(css(".flag")) == [warning, warning]
   expect tab.is_visible("1 line needs spelling out")
 
-  tab.type("Words of the psalm", "R. \{1} The Lord is my shepherd\nR.")
+  tab.type(box, "R. \{1} The Lord is my shepherd\nR.")
   expect tab.count(css(".flag, .flag-count")) == 0 and tab.count(css(".line")) == 2
   expect tab.texts(css(".direction")) == ["1"]
     and tab.count(css(".line:first-child .direction")) == 1
@@ -185,7 +185,7 @@ test "directions are shown and printed where they were typed, and aren't sung" {
   expect parts(tab) == "first second" and tab.texts(css(".verse-number")).join("") == "1"
   expect accented(tab) == ["strength", "trou"]
 
-  tab.type("Words of the psalm", refuge[..refuge.size - 1])
+  tab.type(box, refuge[..refuge.size - 1])
   expect accented(tab) == ["strength", "Se"] and tab.count(css(".direction")) == 3
 }
 
@@ -219,7 +219,7 @@ test "a psalm that has only a direction and a cue shows them, and has nothing to
 test "the key explains R. only if it's used" {
   tab = open_with("R. O praise the Lord")
   expect tab.has_text(css(".key"), "R. Response, sung by all")
-  tab.type("Words of the psalm", "O praise R. the Lord")
+  tab.type(box, "O praise R. the Lord")
   expect not tab.has_text(css(".key"), "R.")
 }
 
@@ -230,9 +230,9 @@ test "typing a direction into a corrected line changes none of its marks" {
   click_syllable(tab, 1, 0)
   click_syllable(tab, 0, 5)
   before = tab.texts(marks)
-  tab.press_in("Words of the psalm", "control+home")
+  tab.press_in(box, "control+home")
   for key in ["right", "right", "right", "\{", "A", "l", "l", "}"] { tab.press(key) }
-  expect tab.value("Words of the psalm") == `R. {All}All you nations, praise him {Selah} R.`
+  expect tab.value(box) == `R. {All}All you nations, praise him {Selah} R.`
   expect tab.texts(marks) == before and corrected(tab) == ["All", "him", "All", "him"]
 }
 
@@ -269,9 +269,9 @@ test "the Prayer Book's colon is shown and printed as a *, and stays in the box 
     tab.set_printing(false)
   }
 
-  expect tab.value("Words of the psalm") == venite
+  expect tab.value(box) == venite
   tab.reload()
-  expect tab.value("Words of the psalm") == venite
+  expect tab.value(box) == venite
 }
 
 test "a colon parts a verse at a row's end too, and after a no-break space" {
@@ -281,7 +281,7 @@ test "a colon parts a verse at a row's end too, and after a no-break space" {
   tab = open_with_pasted(words)
   expect parts(tab) == "first second first second" and with_colon(tab).is_empty()
   expect accented(tab) == ["shep", "noth", "pas", "com"]
-  expect tab.value("Words of the psalm") == words
+  expect tab.value(box) == words
 }
 
 test "a colon follows a flex as a * does" {
@@ -328,9 +328,9 @@ test "changing each * to a colon changes no mark, flag or count, and keeps the c
   tab = open_with_pasted(starred)
   click_syllable(tab, 3, 0)
   before = tab.texts(shown)
-  tab.press_in("Words of the psalm", "control+a")
-  tab.paste("Words of the psalm", starred.replace("*", ":"))
-  expect tab.value("Words of the psalm") == starred.replace("*", ":")
+  tab.press_in(box, "control+a")
+  tab.paste(box, starred.replace("*", ":"))
+  expect tab.value(box) == starred.replace("*", ":")
   expect tab.texts(shown) == before and corrected(tab) == ["my"]
 }
 

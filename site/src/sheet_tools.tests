@@ -1,5 +1,5 @@
 import test_tabs { BrowserTab, css }
-import ./helpers { open_with }
+import ./helpers { box, open_with, open_with_pasted }
 import ./tones
 
 with test_tabs
@@ -33,7 +33,7 @@ test "the count of short lines leads to each in turn" {
 test "mending a short line doesn't make the count skip the next" {
   tab = open_with("Praise him\n\nPraise him\n\nPraise him")
   tab.click("3 lines are too short")
-  tab.type("Words of the psalm", "O come and praise him\n\nPraise him\n\nPraise him")
+  tab.type(box, "O come and praise him\n\nPraise him\n\nPraise him")
   tab.click("2 lines are too short")
   expect tab.is_focused(css("#syllable-1-0"))
 }
@@ -44,12 +44,12 @@ test "whichever lines are mended between presses, each press goes to the next th
   presses = each(1..=3)
   tab = open_with("")
   for flags in 1..8 {
-    tab.type("Words of the psalm", [flawed, flawed, flawed].join("\n\n"))
+    tab.type(box, [flawed, flawed, flawed].join("\n\n"))
     tab.reload()
     for _ in 0..presses { tab.click(count) }
     left = [0, 1, 2].filter(line => (flags >> line) % 2 == 1)
     rows = [0, 1, 2].map(line => if left.has(line) { flawed } else { "O come and sing" })
-    tab.type("Words of the psalm", rows.join("\n\n"))
+    tab.type(box, rows.join("\n\n"))
     tab.click(count)
     next = left.first_where(line => line >= presses) else left[0]
     expect tab.is_focused(css("#syllable-{next}-0"))
@@ -84,9 +84,9 @@ test "lines with digits or & are flagged and counted, apart from short lines, un
 
   tab.click("Words")
   spelled = with_digits.replace("1000", "a thousand")
-  tab.type("Words of the psalm", spelled)
+  tab.type(box, spelled)
   expect tab.is_visible("1 line needs spelling out")
-  tab.type("Words of the psalm", spelled.replace("&", "and"))
+  tab.type(box, spelled.replace("&", "and"))
   expect not tab.has_text(css(".sheet-tools"), "spelling out") and tab.count(css(".flag")) == 0
 }
 
@@ -114,8 +114,7 @@ test "a line is warned of exactly when it shows a digit or & outside its number,
   pieces = ["O", "0", "9", "&", " ", "*", ",", "٣"]
   first = each(0..8)
   rows = List.filled_by(64, at => "{pieces[first]}{pieces[at / 8]}{pieces[at % 8]}")
-  tab = open_with("")
-  tab.paste("Words of the psalm", rows.map(row => "{row}\n{row} Lord").join("\n"))
+  tab = open_with_pasted(rows.map(row => "{row}\n{row} Lord").join("\n"))
   expected =
     tab.texts(css(".line .words")).map(shown => shown.bytes.any(it => "0123456789&".has(it)))
   expect expected.has(true)
@@ -136,7 +135,7 @@ test "the warning about digits is printed" {
 test "the key explains a flex only if there is one" {
   tab = open_with("Praise him\nPraise him\nPraise him")
   expect tab.has_text(css(".key"), "† Dip to A, and go on")
-  tab.type("Words of the psalm", "Praise him")
+  tab.type(box, "Praise him")
   expect not tab.has_text(css(".key"), "†")
 }
 

@@ -1,4 +1,4 @@
-import test_tabs { BrowserTab, css, role }
+import test_tabs { BrowserTab, css }
 import ./helpers { accented, click_syllable, corrected, lead_ins, open_with, turns }
 
 with test_tabs

@@ -1,5 +1,5 @@
 import test_tabs { css }
-import ./helpers { accented, click_syllable, corrected, open_with, stressed, turns }
+import ./helpers { accented, box, click_syllable, corrected, open_with, stressed, turns }
 
 with test_tabs
 
@@ -33,7 +33,7 @@ test "no tune changes the words or loses a correction" {
   }
 
   tab.click("Words")
-  expect tab.value("Words of the psalm") == words
+  expect tab.value(box) == words
 }
 
 test "each tune says how many lines are too short for it" {
