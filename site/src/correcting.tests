@@ -24,6 +24,14 @@ test "a word is divided by hand wherever it appears, and can go back to the esti
   expect lead_ins(tab) == ["ed", "his"] and not tab.is_visible(role(:dialog))
 }
 
+test "a click moves the ending, and a second puts it back" {
+  tab = open_with("thy rod and thy staff they comfort me")
+  click_syllable(tab, 0, 8)
+  expect accented(tab) == ["me"] and lead_ins(tab) == ["com", "fort"] and corrected(tab) == ["me"]
+  click_syllable(tab, 0, 8)
+  expect accented(tab) == ["com"] and corrected(tab).is_empty()
+}
+
 test "corrections are counted, and clearing them can be undone" {
   tab = open_with("I shall not want")
   click_syllable(tab, 0, 1)

@@ -32,3 +32,18 @@ pub fn stressed(tab: BrowserTab) -> List<Text> {
 }
 
 pub fn corrected(tab: BrowserTab) -> List<Text> { tab.texts(css(".corrected .letters")) }
+
+// Which part of the tune each line is sung to, as in "flex first second".
+pub fn parts(tab: BrowserTab) -> Text {
+  List
+    .filled_by(tab.count(css(".line")), at => {
+      ["flex", "first_half", "second_half"]
+        .filter(part => tab.count(css(".{part} #syllable-{at}-0")) == 1)
+        .join("")
+    })
+    .join(" ")
+    .replace("_half", "")
+}
+
+// The sheet's title and tune.
+pub fn heading(tab: BrowserTab) -> Text { tab.texts(css(".sheet header :is(h2, p)")).join(", ") }
