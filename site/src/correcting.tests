@@ -1,4 +1,4 @@
-import test_tabs { css, role }
+import test_tabs { BrowserTab, css, role, wait }
 import ./helpers {
   accented, box, click_syllable, corrected, lead_ins, open_with, open_with_pasted, stressed,
 }
@@ -73,6 +73,27 @@ test "braces that are typed round a word leave the next word's correction" {
   expect corrected(tab) == ["Be"] and stressed(tab)[0] == "Be"
 }
 
+// Presses keys in the box of words, too far apart to be one step for Undo.
+fn press_slowly(tab: BrowserTab, keys: [Str]) {
+  tab.focus(box)
+  for key in keys {
+    wait(3s)
+    tab.press(key)
+  }
+}
+
+test "a correction that braces hide outlasts a reload" {
+  set_time_limit(120s)
+  tab = open_with_pasted("Be thou my help : and I will thank thee")
+  click_syllable(tab, 0, 0)
+  press_slowly(tab, ["control+home", "\{"].list() + List.filled(7, "right") + ["}"])
+  tab.reload()
+  expect tab.texts(css("[id^='syllable-0-'] .letters")) == ["my", "help"]
+  expect corrected(tab).is_empty()
+  press_slowly(tab, ["control+home", "delete"].list() + List.filled(7, "right") + ["delete"])
+  expect corrected(tab) == ["Be"] and stressed(tab)[0] == "Be"
+}
+
 const jubilate = "Be ye sure that the Lord he is God : it is he that hath made us."
 
 test "a correction comes back when words that Delete removed are typed again" {
@@ -96,6 +117,17 @@ test "a correction comes back when words that Backspace removed are pasted again
   tab.paste(box, "made us.")
   expect tab.value(box) == jubilate and corrected(tab) == ["made"]
   expect accented(tab) == ["God", "that"]
+}
+
+test "the correction of a deleted word outlasts a reload" {
+  set_time_limit(120s)
+  tab = open_with_pasted(jubilate)
+  click_syllable(tab, 1, 6)
+  press_slowly(tab, ["control+end"].list() + List.filled(8, "backspace"))
+  tab.reload()
+  expect corrected(tab).is_empty()
+  press_slowly(tab, ["control+end", "m", "a", "d", "e", "space", "u", "s", "."])
+  expect tab.value(box) == jubilate and corrected(tab) == ["us"] and accented(tab) == ["God", "us"]
 }
 
 test "the page tells a word that's pasted over from one that's only pasted beside" {

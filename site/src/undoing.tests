@@ -1,5 +1,5 @@
 import test_tabs { BrowserTab, css, open_tab, wait }
-import ./helpers { box, click_syllable, corrected, heading, open_with, open_with_pasted }
+import ./helpers { accented, box, click_syllable, corrected, heading, open_with, open_with_pasted }
 
 with test_tabs
 
@@ -184,4 +184,18 @@ test "Ctrl+Z in the title moves the cursor only if the title changes, and leaves
   expect tab.value("Title") == "PXsalm 23" and tab.count(css(".line")) == 14
   for key in ["end", "control+z", "Y"] { tab.press(key) }
   expect tab.value("Title") == "PYsalm 23"
+}
+
+test "keys in the tune's name undo and redo its typing, and then a click" {
+  set_time_limit(120s)
+  name = "Name of the tune"
+  tab = open_with_pasted("thy rod and thy staff they comfort me")
+  click_syllable(tab, 0, 8)
+  go_to(tab, name)
+  for key in ["end", "space", "G", "control+z"] { tab.press(key) }
+  expect tab.value(name) == "Tone VIII" and corrected(tab) == ["me"]
+  tab.press("control+z")
+  expect corrected(tab).is_empty() and accented(tab) == ["com"]
+  for _ in 0..2 { tab.press("control+y") }
+  expect tab.value(name) == "Tone VIII G" and corrected(tab) == ["me"] and accented(tab) == ["me"]
 }

@@ -43,6 +43,14 @@ test "a colon parts a verse at a row's end too, and after a no-break space" {
   expect tab.value(box) == words
 }
 
+test "a line break in a verse's second half has that half's ending sung twice" {
+  tab = open_with_pasted(
+    "2 He shall feed me in a green pasture : and lead me\nforth beside the waters of comfort."
+  )
+  expect parts(tab) == "first second second" and accented(tab) == ["pas", "lead", "com"]
+  expect tab.texts(css(".too-short .letters")) == ["and", "lead", "me"]
+}
+
 test "a colon follows a flex as a * does" {
   tab = open_with_pasted(
     "Be ye sure that the Lord he is God; † it is he that hath made us : we are his people."

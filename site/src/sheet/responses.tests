@@ -1,5 +1,5 @@
 import test_tabs { BrowserTab, css, wait }
-import ../helpers { accented, box, click_syllable, corrected, open_with, parts }
+import ../helpers { accented, box, click_syllable, corrected, open_with, open_with_pasted, parts }
 
 with test_tabs
 
@@ -88,6 +88,22 @@ test "a click on any copy corrects them all, through Undo, another tune, a reloa
   tab.type(box, shepherd.replace("shepherd", "keeper"))
   expect_want_corrected(tab)
   expect lines(tab).count(it => it == "TheLordismykeeper") == 3
+}
+
+test "a repeat has its response's colon and correction, but not its direction" {
+  tab = open_with_pasted(
+    "R. Have mer-cy, O Lord\{All}: for we have sinned.\n3b Against thee only have I sinned : and done this evil in thy sight. R."
+  )
+  expect parts(tab) == "second first second second"
+  expect accented(tab) == ["sinned", "sinned", "sight", "sinned"]
+  expect tab.texts(css(".verse-number")).join("") == "3b"
+  expect tab.texts(css(".response .text")).join(" ")
+    == "Have mer- cy, O Lord All : for we have sinned. Have mer- cy, O Lord: for we have sinned."
+
+  click_syllable(tab, 3, 0)
+  tab.reload()
+  expect tab.texts(css(".response .corrected[aria-pressed=true] .letters")) == ["Have", "Have"]
+  expect tab.is_visible("1 stress corrected, shown in blue.")
 }
 
 test "a word is divided from a repeat as it is from the response" {

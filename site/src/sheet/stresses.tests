@@ -27,3 +27,9 @@ test "a word that's typed in its syllables has that word's stresses, and shows i
   click_syllable(tab, 0, 5)
   expect accented(tab)[0] == "herd" and corrected(tab) == ["herd"]
 }
+
+test "hyphens go by the count of syllables alone" {
+  tab = open_with_pasted("Praise him upon the cymbals well-tuned : he is the God of my sal-vation.")
+  expect accented(tab) == ["well", "va"]
+  expect stressed(tab).has("sal") and not stressed(tab).has("tuned")
+}

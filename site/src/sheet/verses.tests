@@ -22,6 +22,19 @@ test "two numbered verses of three lines each have the whole tune, and no gap be
   expect tab.texts(css(".second_half .accent .letters")) == ["va", "strength", "shrink"]
 }
 
+test "with typed signs, only a number keeps a verse's third line from being the next one's flex" {
+  words = """
+    Happy are the merciful, *
+    for they shall find mercy,
+    and they shall see God.
+    Happy are the lowly, *
+    for they shall have the earth.
+    """
+  expect parts(open_with_pasted(words)) == "first second flex first second"
+  numbered = "1 " + words.replace("\nHappy", "\n2 Happy")
+  expect parts(open_with_pasted(numbered)) == "first second second first second"
+}
+
 const lectionary = """
   1b be glad : and sing unto the Lord.
   2a Serve the Lord with gladness : and come before his presence with a song.
