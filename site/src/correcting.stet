@@ -2,7 +2,7 @@
 import widgets/dialog
 import ./desk
 import ./syllables { Spot, Syllable }
-import ./verses { Word }
+import ./reading/verses { Word }
 
 pub type Tool = stress | division
 

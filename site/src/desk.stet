@@ -10,7 +10,7 @@ import ./samples
 import ./shaping { Change, Head }
 import ./syllables { Syllable }
 import ./tune { Tune }
-import ./verses
+import ./reading/verses
 
 // Another tab's work would be lost to an Undo here.
 live saved = storage.slot(

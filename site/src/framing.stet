@@ -1,6 +1,6 @@
 // Finds where the directions in a row of words were typed, among its words, punctuation and signs.
-import ./rows { Row }
-import ./verses { Word }
+import ./reading/rows { Row }
+import ./reading/verses { Word }
 
 pub type Aside = direction(Text) | marks(Text)
 

@@ -5,7 +5,7 @@ import ./edits { Edit, Extent }
 import ./matching { Context, Matching, Passage }
 import ./renumbering { Moved }
 import ./syllables { Divisions, Spot, Syllable }
-import ./verses { Line, Word }
+import ./reading/verses { Line, Word }
 
 // A correction belongs to a letter, so it outlasts a change in how its word is divided.
 data Correction is Json {

@@ -3,7 +3,7 @@ import diff { ItemChange }
 import json { Json }
 import ./edits { Edit, Extent }
 import ./syllables { Spot }
-import ./verses { Reading }
+import ./reading/verses { Reading }
 
 // A word and its neighbors in its line, by which it's known if it's typed or pasted back.
 // `repeat` tells apart those that are otherwise alike, as in a refrain. It counts those in one

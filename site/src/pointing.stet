@@ -1,10 +1,10 @@
 // Pointing is the marking of a psalm for chanting. This file joins the words to the tune.
 import ./fitting { Role, Shape, Span }
 import ./lyrics { Lyrics }
-import ./rows
+import ./reading/rows
 import ./syllables { Syllable }
 import ./tune { Phrase, Pitch, Tune }
-import ./verses { Line }
+import ./reading/verses { Line }
 
 // A line as it's spoken, before any tune is chosen.
 pub type Spoken {

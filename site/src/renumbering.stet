@@ -1,8 +1,8 @@
 // A word's spot counts the lines and words before it, so it moves when a text is read in a new way.
 // This works out where the words of a psalm that was saved earlier have gone.
-import ./rows { Row }
+import ./reading/rows { Row }
 import ./syllables { Spot }
-import ./verses { Word }
+import ./reading/verses { Word }
 
 // `dropped` is how many letters have left the word's start, as the number does in "{All} 3Praise".
 pub data Moved { spot: Spot, dropped: Size }

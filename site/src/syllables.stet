@@ -3,7 +3,7 @@ import json { Json }
 import unicode
 import ./english/rhythm { Step }
 import ./english/words { Beat }
-import ./verses { Line, Word }
+import ./reading/verses { Line, Word }
 
 // Which word of which line, both counted from 0.
 pub data Spot is Json { line: Int, word: Int }

@@ -1,5 +1,5 @@
 import ./short_rows { short_rows }
-import ./verses
+import ./reading/verses
 
 const lexicon_text: [u8] = embed "english/lexicon.txt"
 

@@ -1,6 +1,6 @@
 // Parts a typed row into its directions, the cues at its ends, and the body that's read as words.
 import unicode
-import ./edits { Extent }
+import ../edits { Extent }
 import ./letters { letters_of }
 import ./verses { Word, with_single_spaces }
 

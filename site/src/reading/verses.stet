@@ -1,9 +1,9 @@
 // Reads typed text as lines of words, and decides which part of the tune each line is sung to.
 import unicode
-import ./edits { Extent }
+import ../edits { Extent }
 import ./letters { letters_of }
 import ./rows
-import ./tune { Part }
+import ../tune { Part }
 
 // `before` and `after` hold the punctuation and the space around the letters. A letter is a whole
 // grapheme, so an accent is never parted from its vowel.

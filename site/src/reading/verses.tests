@@ -1,4 +1,4 @@
-import ./short_rows { short_rows }
+import ../short_rows { short_rows }
 
 fn signs(text: Str) -> Text {
   lines(text).map(line => "{line.keys().join(" ")}{line.part.sign}").join("/")
