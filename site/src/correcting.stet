@@ -2,7 +2,7 @@
 import widgets/dialog
 import ./desk
 import ./syllables { Spot, Syllable }
-import ./reading/verses { Word }
+import ./reading/typed_words { Word }
 
 pub type Tool = stress | division
 

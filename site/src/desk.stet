@@ -6,11 +6,12 @@ import ./lyrics { Lyrics }
 import ./order
 import ./pointing
 import ./psalter { Psalm, Psalter, Retuning }
+import ./reading/spacing { without_hints }
+import ./reading/verses
 import ./samples
 import ./shaping { Change, Head }
 import ./syllables { Syllable }
 import ./tune { Tune }
-import ./reading/verses
 
 // Another tab's work would be lost to an Undo here.
 live saved = storage.slot(
@@ -58,11 +59,11 @@ pub fn retitle(title: Str) {
 }
 
 pub fn retype(text: Str, event: TextEvent) {
-  words = verses.without_hints(text)
-  cursor = verses.without_hints(text.first_bytes(event.selection?.1 else text.size)).size
+  words = without_hints(text)
+  cursor = without_hints(text.first_bytes(event.selection?.1 else text.size)).size
 
   // An input method gives the whole of the word that it's working on, at every key.
-  added = if event.is_composing { 0 } else { verses.without_hints(event.text).size }
+  added = if event.is_composing { 0 } else { without_hints(event.text).size }
   typed = if event.input_type.is_empty() {
     none
   } else {

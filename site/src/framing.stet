@@ -1,6 +1,8 @@
 // Finds where the directions in a row of words were typed, among its words, punctuation and signs.
+import ./reading/extents
 import ./reading/rows { Row }
-import ./reading/verses { Word }
+import ./reading/typed_words { Word }
+import ./reading/verses
 
 pub type Aside = direction(Text) | marks(Text)
 
@@ -24,7 +26,7 @@ pub fn frames(row: Row, words: [Word]) -> List<Frame?> {
   require words.size > 0
 
   var placed = List.filled(words.size, List<Placed>())
-  ends = row.word_ends(words)
+  ends = extents.word_ends(row, words)
   for direction in row.directions_in(:opening) + row.directions_in(:body) {
     if direction.text.is_empty() { continue }
     at = max(direction.at - row.opening.size, 0)

@@ -5,7 +5,9 @@ import ./edits { Edit, Extent }
 import ./matching { Context, Matching, Passage }
 import ./renumbering { Moved }
 import ./syllables { Divisions, Spot, Syllable }
-import ./reading/verses { Line, Word }
+import ./reading/extents
+import ./reading/typed_words { Word }
+import ./reading/verses { Line }
 
 // A correction belongs to a letter, so it outlasts a change in how its word is divided.
 data Correction is Json {
@@ -160,18 +162,18 @@ fn renumbered(holder: Holder?, moved: Map<Spot, Moved>) -> Holder? {
 }
 
 fn with_extents(waiting: [OldWaiting], text: Str) -> List<Waiting> {
-  extents = verses.read(text).extents(text)
+  letters = extents.of_lines(verses.read(text), text)
   waiting.map(it => Waiting {
     contexts: [it.context],
     letter: it.letter,
     is_stressed: it.is_stressed,
-    hidden_at: it.extent(text, extents),
+    hidden_at: it.extent(text, letters),
   })
 }
 
-fn OldWaiting.extent(self, text: Str, extents: [List<Extent>]) -> Extent? {
+fn OldWaiting.extent(self, text: Str, lines: [List<Extent>]) -> Extent? {
   held = try @holder
-  whole = try extents.get(held.spot.line)?.get(held.spot.word)
+  whole = try lines.get(held.spot.line)?.get(held.spot.word)
   if not 0 <= whole.from <= whole.to <= text.size { return none }
   letters = text.bytes[whole.from..whole.to].lower_ascii()
   (before, after) = if held.is_front {

@@ -3,6 +3,7 @@ import diff { ItemChange }
 import json { Json }
 import ./edits { Edit, Extent }
 import ./syllables { Spot }
+import ./reading/extents
 import ./reading/verses { Reading }
 
 // A word and its neighbors in its line, by which it's known if it's typed or pasted back.
@@ -34,7 +35,7 @@ data Placed { spot: Spot, context: Context, beside: (Text, Text), letters: Exten
 
 fn Passage.words(self) -> List<Placed> {
   var found = List<Placed>()
-  letters = @reading.extents(@text)
+  letters = extents.of_lines(@reading, @text)
   for line, keys in @keys {
     for at, word in keys {
       (before, after) = (keys.get(at - 1) else "", keys.get(at + 1) else "")

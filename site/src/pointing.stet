@@ -4,6 +4,7 @@ import ./lyrics { Lyrics }
 import ./reading/rows
 import ./syllables { Syllable }
 import ./tune { Phrase, Pitch, Tune }
+import ./reading/typed_words
 import ./reading/verses { Line }
 
 // A line as it's spoken, before any tune is chosen.
@@ -19,7 +20,7 @@ pub fn speak(lyrics: Lyrics) -> List<Spoken> {
   // Every line that's read from the text is here, in order. Its type says that its syllables spell
   // it.
   claim result.map(spoken => spoken.line) == verses.lines(lyrics.text)
-  claim result.flat_map(spoken => verses.letters_in(spoken.line.words))
+  claim result.flat_map(spoken => typed_words.letters_in(spoken.line.words))
     == lyrics.text.lines().flat_map(typed => verses.sung_letters(rows.read(typed)))
   claim every index, spoken in result {
     every i, syllable in spoken.syllables {

@@ -1,8 +1,10 @@
 // A word's spot counts the lines and words before it, so it moves when a text is read in a new way.
 // This works out where the words of a psalm that was saved earlier have gone.
+import ./reading/extents
 import ./reading/rows { Row }
 import ./syllables { Spot }
-import ./reading/verses { Word }
+import ./reading/typed_words { Word, read_words }
+import ./reading/verses
 
 // `dropped` is how many letters have left the word's start, as the number does in "{All} 3Praise".
 pub data Moved { spot: Spot, dropped: Size }
@@ -23,7 +25,7 @@ pub fn by_old_spot(text: Str) -> Map<Spot, Moved> {
     }
 
     later = outline.lines.flat_map(line => placed(reading.lines[line].words, line))
-    ends = outline.row.word_ends(later.map(it => it.word))
+    ends = extents.word_ends(outline.row, later.map(it => it.word))
 
     // A row may have gained a verse number, so its words are counted from the end.
     for i, it in later {
@@ -89,5 +91,5 @@ fn placed(words: [Word], line: Int) -> List<Placed> {
 // The words of a row's directions and closing cue that come after a place in its body.
 fn unsung_after(row: Row, end: Int) -> List<Word> {
   directions = row.directions.filter(it => it.at - row.opening.size >= end)
-  directions.flat_map(it => verses.read_words(it.text)) + verses.read_words(row.closing)
+  directions.flat_map(it => read_words(it.text)) + read_words(row.closing)
 }

@@ -1,8 +1,7 @@
 // Parts a typed row into its directions, the cues at its ends, and the body that's read as words.
 import unicode
-import ../edits { Extent }
 import ./letters { letters_of }
-import ./verses { Word, with_single_spaces }
+import ./spacing { with_single_spaces }
 
 // `at` is how many bytes of the row come before it, once its spaces have been tidied.
 pub data Direction { text: Text, at: Size }
@@ -129,39 +128,4 @@ pub fn Row.directions_in(self, region: Region) -> List<Direction> {
     :body => @opening.size <= it.at <= @opening.size + @body.size
     :closing => it.at > @opening.size + @body.size
   })
-}
-
-// Where in the body each of its words ends.
-pub fn Row.word_ends(self, words: [Word]) -> List<Int> {
-  claim result.size == words.size
-
-  extents_in(@body, words).map(it => it.to)
-}
-
-// The typed row, with a space for each byte of its directions.
-pub fn with_blank_directions(typed: Str) -> Text {
-  var blanked = "", rest = typed
-  loop {
-    (before, some(opened)) = rest.cut('{') else break
-    (inside, some(after)) = opened.cut('}') else break
-    blanked.add("{before} {" ".repeat(inside.size)} ")
-    rest = after
-  }
-
-  blanked + rest
-}
-
-// Finds a text's last words. They're sought from the end, so that a verse's number can't be taken
-// for one.
-pub fn extents_in(text: Str, words: [Word]) -> List<Extent> {
-  claim result.size == words.size
-
-  var found = List<Extent>(), rest = text
-  for word in words.reversed() {
-    letters = word.letters.join("")
-    rest = rest.cut_last_text(letters).0
-    found.push(Extent { from: rest.size, to: rest.size + letters.size })
-  }
-
-  found.reversed()
 }

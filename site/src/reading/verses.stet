@@ -1,18 +1,9 @@
 // Reads typed text as lines of words, and decides which part of the tune each line is sung to.
-import unicode
-import ../edits { Extent }
+import ../tune { Part }
 import ./letters { letters_of }
 import ./rows
-import ../tune { Part }
-
-// `before` and `after` hold the punctuation and the space around the letters. A letter is a whole
-// grapheme, so an accent is never parted from its vowel.
-pub data Word { before: Text, letters: List<Text>, after: Text = "" } where letters.size > 0
-
-// Two words with the same key are the same word, however they're capitalized.
-pub fn Word.key(self) -> Text {
-  unicode.lower(unicode.nfc(@letters.join(""))).replace("’", "'")
-}
+import ./spacing { push, with_single_spaces }
+import ./typed_words { Word, letters_in, read_words }
 
 pub data Line { number: Text, part: Part, opens_stanza: Bool, words: List<Word> }
   where words.size > 0
@@ -33,34 +24,6 @@ fn has_shorthand(text: Str) -> Bool { text.bytes.any(byte => byte.is_digit() or 
 // A line before its part is settled. `asked` is the part that a typed * or † gave it.
 data Draft { number: Text, asked: Part?, words: List<Word> } where words.size > 0
 
-// The letters that the words hold, leaving out whatever is before or after them.
-pub spec fn letters_in(words: [Word]) -> [Int] {
-  words.flat_map(word => word.letters.flat_map(letter => letters_of(letter)))
-}
-
-spec fn is_seen(code: Int) -> Bool { code != 0xad and code != 0x2060 }
-
-// Pasted text may have soft hyphens and word joiners, which can't be seen and would part a word.
-pub fn without_hints(text: Str) -> Text {
-  claim letters_of(result) == letters_of(text)
-
-  // Nothing else is rewritten, so a colon or a sign stays just as it was typed.
-  claim utf8_chars(result) == utf8_chars(text).filter(is_seen)
-
-  var plain = ""
-  for c in text.chars {
-    invariant letters_of(plain) + letters_of(_rest) == letters_of(text)
-    invariant utf8_chars(plain) + utf8_chars(_rest).filter(is_seen)
-      == utf8_chars(text).filter(is_seen)
-
-    proof utf8_push(plain, Int(c))
-
-    if c is not '\u{ad}' | '\u{2060}' { push(edit plain, c) }
-  }
-
-  plain
-}
-
 // A typed row, and the indexes of the lines that it gave.
 pub data Outline { row: rows.Row, lines: List<Int> }
 
@@ -68,28 +31,6 @@ pub fn Outline.is_response(self) -> Bool { not @row.opening.is_empty() and not @
 
 // A response is in `lines` just once, however often it's repeated.
 pub data Reading { lines: List<Line>, outlines: List<Outline> }
-
-// Where each line's words stand in the text that was read.
-pub fn Reading.extents(self, text: Str) -> List<List<Extent>> {
-  require @outlines.all(outline => outline.lines.all(line => 0 <= line < @lines.size))
-
-  var found = List<List<Extent>>(), so_far = ""
-  for at, typed in text.split('\n').list() {
-    // The last line break has no row after it.
-    outline = @outlines.get(at) else break
-    so_far.add("{rows.with_blank_directions(typed)}\n")
-    var rest = so_far.cut_last_text(outline.row.closing).0, in_row = List<List<Extent>>()
-    for line in outline.lines.reversed() {
-      own = rows.extents_in(rest, @lines[line].words)
-      rest = rest.first_bytes(own[0].from)
-      in_row.push(own)
-    }
-
-    found.append(in_row.reversed())
-  }
-
-  found
-}
 
 pub fn lines(text: Str) -> List<Line> { read(text).lines }
 
@@ -192,34 +133,6 @@ fn close_with(edit drafts: List<Draft>, marks: Str) {
   if edit drafts.last() is some(last) { last.words[last.words.size - 1].after.add(marks) }
 }
 
-// This gives `unicode.words(row).join(" ")`, which has no claim that it keeps the letters.
-pub fn with_single_spaces(row: Str) -> Text {
-  claim letters_of(result) == letters_of(row)
-
-  var tidy = "", is_after_space = false
-  for c in row.chars {
-    invariant letters_of(tidy) + letters_of(_rest) == letters_of(row)
-
-    if c.is_space() or c == '\u{feff}' {
-      prove not unicode.is_letter(c)
-      is_after_space = true
-    } else {
-      if is_after_space and not tidy.is_empty() { push(edit tidy, ' ') }
-      push(edit tidy, c)
-      is_after_space = false
-    }
-  }
-
-  tidy
-}
-
-fn push(edit text: Text, c: Char) {
-  claim letters_of(text) == letters_of(old text) + if unicode.is_letter(c) { [Int(c)] } else { [] }
-
-  proof letters.of_pushed(text, c)
-  text.push_char(c)
-}
-
 // A number takes a letter from a to e, if a space, a full stop or nothing comes after that.
 spec fn letters_past_number(row: [u8]) -> [Int] {
   at = row.find_where(byte => not byte.is_digit()) else 0
@@ -274,74 +187,6 @@ fn cut_at_signs(row: Str) -> List<(Text, Part?)> {
 }
 
 pub fn without_signs(text: Str) -> Text { cut_at_signs(text).map(it => it.0).join("") }
-
-pub fn read_words(line: Str) -> List<Word> {
-  claim letters_in(result) == letters_of(line)
-
-  var words = List<Word>(), gap = ""
-  graphemes = graphemes_of(line)
-  for at, grapheme in graphemes {
-    invariant letters_in(words) == graphemes[..at].flat_map(done => letters_of(done))
-
-    if not is_in_word(graphemes, at) {
-      gap.add(grapheme)
-    } else if gap.is_empty() and edit words.last() is some(word) {
-      word.letters.push(grapheme)
-    } else {
-      begin_word(edit words, replace(edit gap, ""), grapheme)
-    }
-  }
-
-  if edit words.last() is some(word) { word.after = gap }
-  words
-}
-
-fn graphemes_of(line: Str) -> List<Str> {
-  claim result.flat_map(grapheme => letters_of(grapheme)) == letters_of(line)
-
-  var graphemes = List<Str>(), rest = line
-  while not rest.is_empty() {
-    invariant graphemes.flat_map(done => letters_of(done)) + letters_of(rest) == letters_of(line)
-
-    grapheme = unicode.first_graphemes(rest, 1)
-    rest = rest[grapheme.size..]
-    proof letters.of_joined(grapheme, rest)
-    graphemes.push(grapheme)
-  }
-
-  graphemes
-}
-
-// What follows the gap's last space, such as an opening quote, goes with the new word.
-fn begin_word(edit words: List<Word>, gap: Str, letter: Str) {
-  claim letters_in(words) == letters_in(old words) + letters_of(letter)
-
-  var split = 0
-  if edit words.last() is some(previous) {
-    split = gap.find_last(' ').map(at => at + 1) else gap.size
-    previous.after = gap[..split]
-  }
-
-  words.push(Word { before: gap[split..], letters: [letter] })
-}
-
-fn is_in_word(graphemes: [Str], at: Int) -> Bool {
-  require 0 <= at < graphemes.size
-  claim result or letters_of(graphemes[at]).is_empty()
-
-  if graphemes[at] is not "'" | "’" { return is_letter(graphemes[at]) }
-  0 < at < graphemes.size - 1 and is_letter(graphemes[at - 1]) and is_letter(graphemes[at + 1])
-}
-
-fn is_letter(grapheme: Str) -> Bool {
-  claim result or letters_of(grapheme).is_empty()
-
-  for c in grapheme.chars {
-    if unicode.is_letter(c) or c.is_digit() { return true }
-  }
-
-  false
-}
 
 // A number starts a verse, unless that would leave a verse of one line on either side of it, or the
 // line before has a typed sign.

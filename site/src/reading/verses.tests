@@ -1,3 +1,4 @@
+import unicode
 import ../short_rows { short_rows }
 
 fn signs(text: Str) -> Text {
@@ -268,14 +269,6 @@ test "typed words are read as those words, whatever comes between them" (typing:
   expect lines(text).flat_map(line => line.words.map(word => word.letters.join(""))) == expected
 }
 
-test "every kind of space parts words" {
-  for code in 0..0x10000 {
-    c = Char.of(code) else continue
-    row = "{c}a{c} {c}b{c}c{c}"
-    expect with_single_spaces(row) == unicode.words(row).join(" ")
-  }
-}
-
 test "in any short row, a letter is in the verse number just where the lectionary means it to be" {
   set_time_limit(120s)
   keys: List<Str> = ["1", "a", "e", "f", "A", " ", ".", ",", "*"]
@@ -290,25 +283,6 @@ test "in any short row, a letter is in the verse number just where the lectionar
       plain = lines("x\ny\nz\n7.{row[min(digits + 2, row.size)..].replace(",", ";")}\nv\nw")
       expect found.map(it => (it.number, it.part, typed(it).replace(",", ";")))
         == plain.map(it => (it.number.replace("7", row[..digits + 1]), it.part, typed(it)))
-    }
-  }
-}
-
-test "in any short row, each sung word is found where it was typed" {
-  set_time_limit(120s)
-  keys: List<Str> = ["b", " ", "1", " R.", " : ", `{b é}`, "\r\n", "R"]
-  for picks in short_rows(keys, 5) {
-    text = picks.join("")
-    reading = read(text)
-    for line, extents in reading.extents(text) {
-      expect extents.size == reading.lines[line].words.size
-      for at, it in extents {
-        // Changing the letters there changes that word.
-        expect text[it.from..it.to] == reading.lines[line].words[at].letters.join("")
-        changed = lines("{text[..it.from]}z{text[it.to..]}").flat_map(other => other.keys())
-        expect (text, changed[reading.lines[..line].sum(other => other.words.size) + at])
-          == (text, "z")
-      }
     }
   }
 }
