@@ -1,8 +1,9 @@
 // Finds where the directions in a row of words were typed, among its words, punctuation and signs.
 import ./reading/extents
 import ./reading/rows { Row }
+import ./reading/signs
 import ./reading/typed_words { Word }
-import ./reading/verses
+import ./reading/verse_numbers { cut_number }
 
 pub type Aside = direction(Text) | marks(Text)
 
@@ -32,7 +33,7 @@ pub fn frames(row: Row, words: [Word]) -> List<Frame?> {
     at = max(direction.at - row.opening.size, 0)
     passed = ends.partition_point(end => end <= at)
     gap = if passed == 0 { opening_marks(row, at) } else { row.body[ends[passed - 1]..at] }
-    signless = verses.without_signs(gap)
+    signless = signs.without_signs(gap)
     marks = signless.bytes.count(byte => byte != ' ')
     (word, side, ahead) = if passed == 0 {
       (0, Side.before, marks)
@@ -52,7 +53,7 @@ pub fn frames(row: Row, words: [Word]) -> List<Frame?> {
 
 // What was typed ahead of a direction that comes before the first word, less any verse number.
 fn opening_marks(row: Row, at: Int) -> Str {
-  shown = if row.opening.is_empty() { verses.cut_number(row.body).1 } else { row.body[..] }
+  shown = if row.opening.is_empty() { cut_number(row.body).1 } else { row.body[..] }
   row.body[min(row.body.size - shown.size, at)..at]
 }
 

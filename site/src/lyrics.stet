@@ -7,7 +7,7 @@ import ./renumbering { Moved }
 import ./syllables { Divisions, Spot, Syllable }
 import ./reading/extents
 import ./reading/typed_words { Word }
-import ./reading/verses { Line }
+import ./reading/verses
 
 // A correction belongs to a letter, so it outlasts a change in how its word is divided.
 data Correction is Json {

@@ -1,8 +1,9 @@
 // The order in which a psalm's lines are shown and sung. A repeat holds nothing but the index of a
 // response's line, so it can't come to differ from it.
 import ./framing { Frame }
+import ./reading/lines { Line }
 import ./reading/rows { Direction }
-import ./reading/verses { Line, Outline, Reading }
+import ./reading/verses { Outline, Reading }
 
 pub type Kind = verse | response | repeat
 

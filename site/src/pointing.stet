@@ -1,11 +1,12 @@
 // Pointing is the marking of a psalm for chanting. This file joins the words to the tune.
 import ./fitting { Role, Shape, Span }
 import ./lyrics { Lyrics }
+import ./reading/lines { Line }
 import ./reading/rows
+import ./reading/typed_words
+import ./reading/verses
 import ./syllables { Syllable }
 import ./tune { Phrase, Pitch, Tune }
-import ./reading/typed_words
-import ./reading/verses { Line }
 
 // A line as it's spoken, before any tune is chosen.
 pub type Spoken {

@@ -3,8 +3,8 @@ import json { Json }
 import unicode
 import ./english/rhythm { Step }
 import ./english/words { Beat }
+import ./reading/lines { Line }
 import ./reading/typed_words { Word }
-import ./reading/verses { Line }
 
 // Which word of which line, both counted from 0.
 pub data Spot is Json { line: Int, word: Int }
