@@ -47,15 +47,13 @@ fn of_last_words(text: Str, words: [Word]) -> List<Extent> {
   found.reversed()
 }
 
-// The typed row, with a space for each byte of its directions.
+// The typed row, with a space for each byte of its directions and their braces.
 fn with_blank_directions(typed: Str) -> Text {
-  var blanked = "", rest = typed
-  loop {
-    (before, some(opened)) = rest.cut('{') else break
-    (inside, some(after)) = opened.cut('}') else break
-    blanked.add("{before} {" ".repeat(inside.size)} ")
-    rest = after
+  var blanked = ""
+  for stretch in rows.stretches(typed) {
+    blanked.add(stretch.text)
+    if stretch.direction is some(inside) { blanked.add(" {" ".repeat(inside.size)} ") }
   }
 
-  blanked + rest
+  blanked
 }

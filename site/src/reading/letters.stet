@@ -30,9 +30,3 @@ pub proof fn of_trimmed(text: Str) {
 
   utf8_chars_trimmed(text, is_letter_code)
 }
-
-pub proof fn of_rows(text: Str) {
-  claim text.lines().flat_map(row => letters_of(row)) == letters_of(text)
-
-  utf8_chars_lines(text, is_letter_code)
-}

@@ -1,7 +1,7 @@
 // Parts a typed row into its directions, the cues at its ends, and the body that's read as words.
-import unicode
+import ./colons
 import ./letters { letters_of }
-import ./spacing { with_single_spaces }
+import ./spacing { push, with_single_spaces }
 
 // `at` is how many bytes of the row come before it, once its spaces have been tidied.
 pub data Direction { text: Text, at: Size }
@@ -32,73 +32,56 @@ pub fn read(typed: Str) -> Row {
   Row { opening, body, closing, directions }
 }
 
+// What's typed up to a direction or the row's end, and what's between that direction's braces.
+pub data Stretch { text: Str, direction: Str? }
+
+pub fn stretches(typed: Str) -> List<Stretch> {
+  claim result.flat_map(it => letters_of(it.text)) == letters_outside(typed)
+
+  var found = List<Stretch>(), rest = typed
+  loop {
+    invariant found.flat_map(it => letters_of(it.text)) + letters_outside(rest)
+      == letters_outside(typed)
+
+    (before, some(opened)) = rest.cut('{') else break
+    (inside, some(after)) = opened.cut('}') else break
+    found.push(Stretch { text: before, direction: inside })
+    rest = after
+  }
+
+  found.push(Stretch { text: rest, direction: none })
+  found
+}
+
 // Gives the row with single spaces and a "*" for each lone colon, and without its directions.
 fn cut_directions(typed: Str) -> (Text, List<Direction>) {
   claim letters_of(result.0) == letters_outside(typed)
 
-  var text = "", directions = List<Direction>(), rest = typed, is_after_word = false
-  loop {
-    invariant letters_of(text) + letters_outside(rest) == letters_outside(typed)
+  var text = "", directions = List<Direction>(), before: Str = ""
+  all = stretches(typed)
+  for at, stretch in all {
+    invariant letters_of(text) == all[..at].flat_map(it => letters_of(it.text))
 
-    (before, some(opened)) = rest.cut('{') else break
-    (inside, some(after)) = opened.cut('}') else break
-    add_spaced(edit text, before, is_after_word)
-    if before.chars.last() is some(c) { is_after_word = unicode.is_letter(c) or c.is_digit() }
-    directions.push(Direction { text: with_single_spaces(inside), at: text.size })
-    rest = after
+    add_stretch(edit text, before, stretch.text)
+    if not stretch.text.is_empty() { before = stretch.text }
+    if stretch.direction is some(inside) {
+      directions.push(Direction { text: with_single_spaces(inside), at: text.size })
+    }
   }
 
-  add_spaced(edit text, rest, is_after_word)
   (text, directions)
 }
 
-// Takes what's between two directions. A direction counts as a space, but not to a colon straight
-// after it, which is punctuation, and still touches any word that the direction does.
-fn add_spaced(edit text: Text, stretch: Str, is_after_word: Bool) {
+// A space takes the place of the directions between this stretch and the one `before`.
+fn add_stretch(edit text: Text, before: Str, stretch: Str) {
   claim letters_of(text) == letters_of(old text) + letters_of(stretch)
 
-  opens_with_colon = stretch.starts_with(":")
-  tidy = with_colons_as_signs(with_single_spaces(stretch), not opens_with_colon)
-  touches = opens_with_colon and is_after_word
-  proof letters.of_pushed(text, ' ')
-  if not text.is_empty() and not tidy.is_empty() and not touches { text.push(' ') }
+  tidy = with_single_spaces(colons.as_signs(stretch))
+  if not text.is_empty() and not tidy.is_empty() and not colons.stays_with_word(before, stretch) {
+    push(edit text, ' ')
+  }
+
   text.add(tidy)
-}
-
-spec fn is_lone_colon(row: [u8], at: Int, may_open: Bool) -> Bool {
-  row.get(at) == ':'
-    and (if at == 0 { may_open } else { row.get(at - 1) == ' ' })
-    and (at == row.size - 1 or row.get(at + 1) == ' ')
-}
-
-// Takes words with single spaces. Any at its start have been trimmed, so `may_open` says whether a
-// colon there had one before it.
-fn with_colons_as_signs(row: Str, may_open: Bool) -> Text {
-  claim letters_of(result) == letters_of(row)
-
-  // Each colon that stands alone becomes a "*", and nothing else changes.
-  claim result.size == row.size
-  claim every at in 0..row.size {
-    result[at] == if is_lone_colon(row, at, may_open) { '*' } else { row[at] }
-  }
-
-  var signed = "", is_after_space = may_open
-  for c in row.chars {
-    invariant letters_of(signed) + letters_of(_rest) == letters_of(row)
-    invariant signed.size <= row.size and _rest == row.bytes[signed.size..]
-    invariant is_after_space
-      == if signed.is_empty() { may_open } else { row[signed.size - 1] == ' ' }
-    invariant every at in 0..signed.size {
-      signed[at] == if is_lone_colon(row, at, may_open) { '*' } else { row[at] }
-    }
-
-    is_alone = c == ':' and is_after_space and (row.get(signed.size + 1) else ' ') == ' '
-    proof letters.of_pushed(signed, if is_alone { '*' } else { c })
-    signed.push_char(if is_alone { '*' } else { c })
-    is_after_space = c == ' '
-  }
-
-  signed
 }
 
 fn is_cue(text: Str) -> Bool { text is "R." | "℟" | "℟." | "(R.)" | "(℟)" | "(℟.)" }

@@ -25,6 +25,8 @@ pub fn without_hints(text: Str) -> Text {
   plain
 }
 
+pub fn is_any_space(c: Char) -> Bool { c.is_space() or c == '\u{feff}' }
+
 // This gives `unicode.words(row).join(" ")`, which has no claim that it keeps the letters.
 pub fn with_single_spaces(row: Str) -> Text {
   claim letters_of(result) == letters_of(row)
@@ -33,7 +35,7 @@ pub fn with_single_spaces(row: Str) -> Text {
   for c in row.chars {
     invariant letters_of(tidy) + letters_of(_rest) == letters_of(row)
 
-    if c.is_space() or c == '\u{feff}' {
+    if is_any_space(c) {
       prove not unicode.is_letter(c)
       is_after_space = true
     } else {
