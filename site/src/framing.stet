@@ -19,14 +19,15 @@ pub data Frame {
 
 type Side = before | after | past_sign
 
-// `marks` is how many bytes of the punctuation on that side were typed ahead of the direction.
-data Placed { text: Text, side: Side, marks: Int }
+// A direction beside a word. `marks` is how many bytes of the punctuation on that side were typed
+// ahead of it.
+data Insertion { text: Text, side: Side, marks: Int }
 
 // Takes all the words of a row, and gives a frame to those that have a direction beside them.
 pub fn frames(row: Row, words: [Word]) -> List<Frame?> {
   require words.size > 0
 
-  var placed = List.filled(words.size, List<Placed>())
+  var insertions = List.filled(words.size, List<Insertion>())
   ends = extents.word_ends(row, words)
   for direction in row.directions_in(:opening) + row.directions_in(:body) {
     if direction.text.is_empty() { continue }
@@ -45,10 +46,10 @@ pub fn frames(row: Row, words: [Word]) -> List<Frame?> {
       (passed - 1, Side.past_sign, 0)
     }
 
-    placed[word].push(Placed { text: direction.text, side, marks: ahead })
+    insertions[word].push(Insertion { text: direction.text, side, marks: ahead })
   }
 
-  List.filled_by(words.size, at => frame(words[at], placed[at]))
+  List.filled_by(words.size, at => frame(words[at], insertions[at]))
 }
 
 // What was typed ahead of a direction that comes before the first word, less any verse number.
@@ -57,10 +58,10 @@ fn opening_marks(row: Row, at: Int) -> Str {
   row.body[min(row.body.size - shown.size, at)..at]
 }
 
-fn frame(word: Word, placed: [Placed]) -> Frame? {
-  if placed.is_empty() { return none }
-  before = placed.filter(it => it.side is :before)
-  after = placed.filter(it => it.side is :after)
+fn frame(word: Word, insertions: [Insertion]) -> Frame? {
+  if insertions.is_empty() { return none }
+  before = insertions.filter(it => it.side is :before)
+  after = insertions.filter(it => it.side is :after)
   (ahead, behind) = (cut(word.before, before), cut(word.after, after))
   var framed = Frame { before: ahead[before.size], after: behind[0] }
   if not before.is_empty() { framed.before = ahead[before.size].trim_start() }
@@ -69,14 +70,14 @@ fn frame(word: Word, placed: [Placed]) -> Frame? {
     framed.trail.append([Aside.direction(it.text)].list() + loose(behind[at + 1]))
   }
 
-  framed.past_sign = placed.filter(it => it.side is :past_sign).map(it => :direction(it.text))
+  framed.past_sign = insertions.filter(it => it.side is :past_sign).map(it => :direction(it.text))
   framed
 }
 
 // Cuts punctuation at each direction, and so gives one piece more than there are directions.
-fn cut(marks: Str, placed: [Placed]) -> List<Str> {
+fn cut(marks: Str, insertions: [Insertion]) -> List<Str> {
   var pieces = List<Str>(), from = 0, to = 0, passed = 0
-  for it in placed {
+  for it in insertions {
     while passed < it.marks and to < marks.size {
       if marks[to] != ' ' { passed += 1 }
       to += 1

@@ -602,180 +602,3 @@ test "in any words, one whose neighbors no other has gets its correction back" (
   if is_pasted { lyrics.paste(from, from, words) } else { lyrics.type_keys(from, words) }
   expect (text, words, lyrics.scanned()) == (text, words, flipped(text, at).scanned())
 }
-
-data Saved { lyrics: Lyrics }
-Saved is Json { is_saved = true }
-
-data SavedEarlier is Json { lyrics: LyricsV1 }
-
-fn reopened(earlier: LyricsV1) -> Lyrics {
-  json.decode_saved<Saved>(json.encode(SavedEarlier { lyrics: earlier })).lyrics
-}
-
-// Each word of a row is different, so that it can be told by its text.
-const names = ["ax", "ex", "ix", "ox", "ux"]
-
-fn with_names(keys: [Str]) -> Text {
-  List.filled_by(keys.size, at => keys[at].replace("word", names[at])).join("")
-}
-
-// Corrects every word that the old page sang, and stresses only the one that's named.
-fn corrected_earlier(text: Str, stressed: Str) -> LyricsV1 {
-  var corrections = List<Correction>()
-  for line, words in text.lines().flat_map(row => verses.plain_lines(row)) {
-    for at, word in words {
-      key = word.key()
-      letter = key.bytes.find_where(it => not it.is_digit()) else 0
-      corrections.push(Correction {
-        spot: Spot { line, word: at },
-        letter,
-        is_stressed: key.contains(stressed),
-      })
-    }
-  }
-
-  LyricsV1 { text, corrections }
-}
-
-test "in any short row that was saved earlier, each word that's still sung keeps its own correction" {
-  set_time_limit(120s)
-  keys: List<Str> = ["word ", "R. ", "℟ ", "* ", ": ", "1", "\{", "}"]
-  for picks in short_rows(keys, 5) {
-    row = with_names(picks)
-    for name in names.filter(it => row.contains(it)).list() + ["end"] {
-      lyrics = reopened(corrected_earlier("{row}\nand end", name))
-      for it in lyrics.syllables() {
-        expect (row, lyrics.is_corrected(it), lyrics.is_stressed(it))
-          == (row, true, it.text.contains(name))
-      }
-    }
-  }
-}
-
-test "an earlier psalm keeps its divisions, and a correction that's hidden in a run-together word" {
-  hidden = OldWaiting {
-    context: Context { before: "is", word: "my", after: "shepherd" },
-    letter: 1,
-    is_stressed: true,
-    holder: Holder { spot: Spot { line: 1, word: 1 } },
-  }
-
-  var divisions: Divisions = Map()
-  divisions["heaven"] = [0]
-  var lyrics = reopened(LyricsV1 { text: "\{All}\nR. mygood heaven", divisions, waiting: [hidden] })
-  lyrics.retype("\{All}\nR. my good heaven")
-  expect lyrics.corrected() == "0:0:my" and lyrics.syllables().size == 3
-}
-
-// Opens these lyrics as if they'd been saved while a colon was punctuation, with one for each ";".
-fn reopened_with_colons(lyrics: Lyrics) -> Lyrics {
-  saved = json.encode(Saved { lyrics: Lyrics { ..lyrics, run: none } })
-    .replace(`"stet_version":4`, `"stet_version":2`)
-  json.decode_saved<Saved>(saved.replace(";", ":")).lyrics
-}
-
-fn opened(saved: Str) -> Lyrics { json.decode_saved<Saved>("\{\"lyrics\":{saved}}").lyrics }
-
-test "in any short row that was saved before colons were signs, each word keeps its own correction" {
-  set_time_limit(120s)
-  keys: List<Str> = ["word", " ", " ; ", ";", "R. ", "*", "1", `{x}`]
-  for picks in short_rows(keys, 5) {
-    row = with_names(picks)
-    if not row.has(';') { continue }
-    var earlier = Lyrics("{row}\nand ; end")
-    for at, it in earlier.syllables() {
-      earlier.corrections.push(Correction {
-        spot: it.spot,
-        letter: it.vowel,
-        is_stressed: at % 2 == 0,
-      })
-    }
-
-    lyrics = reopened_with_colons(earlier)
-    expect lyrics.text == earlier.text.replace(";", ":")
-    expect lyrics.syllables().size == earlier.corrections.size
-    for at, it in lyrics.syllables() {
-      expect (row, lyrics.is_corrected(it), lyrics.is_stressed(it)) == (row, true, at % 2 == 0)
-    }
-  }
-}
-
-test "a psalm from before colons were signs keeps its divisions, and a hidden correction" {
-  var lyrics = opened(
-    `{"stet_version":2,"text":"O God : thou art mygood heaven","divisions":{"heaven":[0]},"corrections":[],"waiting":[{"context":{"before":"art","word":"my","after":"heaven","repeat":0},"letter":1,"is_stressed":true,"holder":{"spot":{"line":0,"word":4},"is_front":true}}]}`
-  )
-  lyrics.retype("O God : thou art my good heaven")
-  expect lyrics.corrected() == "1:2:my" and lyrics.syllables().size == 7
-}
-
-test "a direction that was half typed before colons were signs can be finished" {
-  var earlier = flipped("O God ; thou art my God", 4)
-  earlier.retype(`{All ; O God ; thou art my God`)
-  var lyrics = reopened_with_colons(earlier)
-  expect lyrics.corrected() == "2:2:my"
-  lyrics.retype(`{All :} O God : thou art my God`)
-  expect lyrics.corrected() == "1:2:my"
-}
-
-// Opens these lyrics as if version 3 had saved them without their tabs, each of which stands for a
-// space that it read where none was typed.
-fn reopened_from_version_3(lyrics: Lyrics) -> Lyrics {
-  saved = json.encode(Saved { lyrics }).replace(`"stet_version":4`, `"stet_version":3`)
-  json.decode_saved<Saved>(saved.replace("\\t", "")).lyrics
-}
-
-test "in any short row that version 3 saved, each word keeps its own correction" {
-  set_time_limit(120s)
-  keys: List<Str> = ["word", " ", ":", "R. ", "1", "\{x}\t", "\n}"]
-  for picks in short_rows(keys, 5) {
-    row = with_names(picks)
-    var earlier = Lyrics("{row} and\nend")
-    for at, it in earlier.syllables() {
-      earlier.corrections.push(Correction {
-        spot: it.spot,
-        letter: it.vowel,
-        is_stressed: at % 2 == 0,
-      })
-    }
-
-    lyrics = reopened_from_version_3(earlier)
-    expect lyrics.text == earlier.text.replace("\t", "")
-    expect lyrics.syllables().size == earlier.corrections.size
-    for at, it in lyrics.syllables() {
-      expect (row, lyrics.is_corrected(it), lyrics.is_stressed(it)) == (row, true, at % 2 == 0)
-    }
-  }
-}
-
-// An earlier version read the "b" of "1b" as a word, as this one does a "z".
-test "whichever version saved a number's letter as a word, the other words keep their corrections" {
-  row = each("1z ax ex", "1z. ax ; ex", "1z\nax", "1z * ax R.", `{ix} 1z ax`, "1z z ax", "R. 1z ax")
-  text = "{row}\n2z ox\nend"
-  for name in ["ax", "ox", "end"] {
-    first = corrected_earlier(text, name)
-    var later = Lyrics(text)
-    later.corrections = reopened(first).corrections
-    saved = json.encode(Saved { lyrics: later }).replace("z", "b")
-    for lyrics in [
-      reopened(LyricsV1 { ..first, text: text.replace("z", "b") }),
-      json.decode_saved<Saved>(saved.replace(`"stet_version":4`, `"stet_version":2`)).lyrics,
-      json.decode_saved<Saved>(saved.replace(`"stet_version":4`, `"stet_version":3`)).lyrics,
-    ] {
-      expect lyrics.syllables().size == lyrics.corrections.size
-      for it in lyrics.syllables() {
-        expect (row, lyrics.is_corrected(it), lyrics.is_stressed(it))
-          == (row, true, it.text == name)
-      }
-    }
-  }
-}
-
-// The page saved this with "my" and "we" corrected, as "good" and a direction were being typed.
-const half_typed = `{"stet_version":3,"text":"1b O Lord{x}: thou art goodmy God {Selah}\n{Alland we thank thee {Selah}","divisions":{},"corrections":[],"waiting":[{"context":{"before":"art","word":"my","after":"god","repeat":0},"letter":1,"is_stressed":true,"holder":{"spot":{"line":1,"word":2},"is_front":false}},{"context":{"before":"and","word":"we","after":"thank","repeat":0},"letter":1,"is_stressed":true}],"checkpoint":{"text":"1b O Lord{x}: thou art goodmy God {Selah}\nand we thank thee {Selah}","corrections":[{"spot":{"line":2,"word":1},"letter":1,"is_stressed":true}],"waiting":[{"context":{"before":"art","word":"my","after":"god","repeat":0},"letter":1,"is_stressed":true,"holder":{"spot":{"line":1,"word":2},"is_front":false}}]}}`
-
-test "a word and a direction that were half typed in version 3 can be finished" {
-  var lyrics = opened(half_typed)
-  lyrics.type_keys(27, " ")
-  lyrics.type_keys(47, "}")
-  expect lyrics.corrected() == "0:5:my 1:1:we"
-}

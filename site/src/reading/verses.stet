@@ -1,11 +1,14 @@
 // Reads typed text as lines of words. The other files in this folder each take one step of that.
+//
+// A saved correction names its word by counting lines and words, and the upgrades of old psalms
+// read them with this code. So before you change where a word or a line begins, anywhere in this
+// folder, read the top of lyrics/renumbering.stet.
 import ./letters { letters_of }
 import ./lines { Line }
 import ./pairing { settle }
 import ./rows
 import ./signs { Draft, read_row }
-import ./spacing { with_single_spaces }
-import ./typed_words { Word, letters_in }
+import ./typed_words { letters_in }
 import ./verse_numbers { cut_number, letters_past_number }
 
 // A typed row, and the indexes of the lines that it gave.
@@ -62,9 +65,3 @@ pub fn read(text: Str) -> Reading {
 }
 
 pub fn lines(text: Str) -> List<Line> { read(text).lines }
-
-// The words of a row's lines, taking a cue as a word and braces as punctuation.
-pub fn plain_lines(typed: Str) -> List<List<Word>> {
-  var number = ""
-  read_row(cut_number(with_single_spaces(typed)).1, edit number).map(draft => draft.words)
-}

@@ -1,10 +1,10 @@
 // Works out what became of each word when a text was edited.
 import diff { ItemChange }
 import json { Json }
-import ./edits { Edit, Extent }
-import ./syllables { Spot }
-import ./reading/extents
-import ./reading/verses { Reading }
+import ../edits { Edit, Extent }
+import ../syllables { Spot }
+import ../reading/extents
+import ../reading/verses { Reading }
 
 // A word and its neighbors in its line, by which it's known if it's typed or pasted back.
 // `repeat` tells apart those that are otherwise alike, as in a refrain. It counts those in one
