@@ -29,6 +29,14 @@ pub fn between(earlier: Str, later: Str, typed: Extent?) -> Edit {
   Edit { from: head, to: earlier.size - tail, added: later.size - tail - head }
 }
 
+// Where the edit ends in the later text, which is where the cursor is left.
+pub fn Edit.end(self) -> Int { @from + @added }
+
+// The bytes that it took out, and then those that it put in.
+pub fn Edit.changed_bytes(self, earlier: Str, later: Str) -> List<u8> {
+  concat([earlier.bytes[@from..@to], later.bytes[@from..@end()]])
+}
+
 // Where these bytes have gone, unless the edit was among them.
 pub fn Edit.moved(self, bytes: Extent) -> Extent? {
   if bytes.to <= @from { return bytes }
@@ -38,9 +46,7 @@ pub fn Edit.moved(self, bytes: Extent) -> Extent? {
 }
 
 // Whether these bytes of the later text are new, or have been joined across a deletion.
-pub fn Edit.has_made(self, bytes: Extent) -> Bool {
-  bytes.from < @from + @added and bytes.to > @from
-}
+pub fn Edit.has_made(self, bytes: Extent) -> Bool { bytes.from < @end() and bytes.to > @from }
 
 // Gives the part of `later` that leads up to the end of what changed. Where words repeat, the same
 // change could have been made in several places, and the bytes `after_cursor` settle which.

@@ -2,7 +2,8 @@
 // and only this file can change a correction.
 import json { Json }
 import ./edits { Edit, Extent }
-import ./lyrics/matching { Context, Matching, Passage }
+import ./lyrics/matching { Matching }
+import ./lyrics/passages { Context, Passage }
 import ./lyrics/renumbering { Moved }
 import ./reading/extents
 import ./reading/typed_words { Word }
@@ -136,7 +137,7 @@ pub fn Lyrics.retype(edit self, text: Str, typed: Extent? = none) {
   goes_on = @run?.at == change.from or @run?.at == change.to
   is_by_key = was.bytes[change.from..change.to].words().list().size <= 1
   kind = kind_of(change, goes_on and is_by_key and @run?.is_deleting == true)
-  at = change.from + change.added
+  at = change.end()
   if earlier.keys == later.keys {
     @run = if goes_on { Run { at, is_deleting: kind is :more_deleting } } else { none }
   } else {
@@ -176,7 +177,7 @@ fn Lyrics.follow(edit self, words: Matching, kind: Kind) {
   }
 
   for edit it in @corrections {
-    if words.better_than(it.spot, it.sought) is some(spot) and not corrected.has(spot) {
+    if words.finder.better_than(it.spot, it.sought) is some(spot) and not corrected.has(spot) {
       it.spot = spot
     }
   }
@@ -192,17 +193,18 @@ fn Lyrics.follow_kept(edit self, words: Matching, kind: Kind) -> List<Waiting> {
     stood = words.stood.get(it.spot) else continue
     var former = it.former
     if kind is not :more_deleting and former.last() != stood { former.push(stood) }
-    if words.kept.get(it.spot) is some(spot) {
+    fate = words.fates[it.spot]
+    if fate is :kept(spot) {
       if kind is :typing { former.clear() }
       @corrections.push(Correction { ..it, spot, former })
     } else {
-      contexts = with_last(former, words.removed[it.spot], kind)
+      contexts = with_last(former, words.left[it.spot], kind)
       leaving.push(Waiting {
-        twins: words.twins(contexts),
+        twins: words.finder.twins(contexts),
         contexts,
         letter: it.letter,
         is_stressed: it.is_stressed,
-        hidden_at: words.hidden.get(it.spot),
+        hidden_at: if fate is :hidden(letters) { letters } else { none },
         is_fresh: kind is not :typing,
         sought: it.sought,
       })
@@ -215,11 +217,7 @@ fn Lyrics.follow_kept(edit self, words: Matching, kind: Kind) -> List<Waiting> {
 // If a deleted word's twin is cut later, it's the twin that's expected back. If keys go on to
 // delete the twin too, they're told apart by their places in the whole psalm.
 fn Lyrics.give_way_to_twins(edit self, words: Matching, kind: Kind) {
-  var gone = Set<Context>()
-  for spot, context in words.removed {
-    if not words.hidden.has(spot) { gone.add(context.uncounted()) }
-  }
-
+  gone = words.deleted()
   for edit it in @waiting {
     it.is_fresh = it.is_fresh and kind is not :typing
     if it.hidden_at is not none or not it.contexts.any(own => gone.has(own.uncounted())) {
@@ -251,11 +249,11 @@ fn with_last(take former: List<Context>, last: Context, kind: Kind) -> List<Cont
 
 fn Waiting.found_in(self, words: Matching) -> Spot? {
   if @hidden_at is some(letters) {
-    return words.by_letters.get(letters) else words.arrival(@sought)
+    return words.finder.word_at(letters) else words.finder.arrival(@sought)
   }
 
   // Deleting may leave a twin between the same neighbors, but can't bring the word itself back.
-  if @is_fresh { none } else { words.arrival(@sought + @contexts, others: @twins) }
+  if @is_fresh { none } else { words.finder.arrival(@sought + @contexts, others: @twins) }
 }
 
 fn Waiting.back_at(self, spot: Spot, kind: Kind) -> Correction {
