@@ -112,11 +112,17 @@ fn renumbered(holder: Holder?, moved: Map<Spot, Moved>) -> Holder? {
 
 fn with_extents(waiting: [OldWaiting], text: Str) -> List<Waiting> {
   letters = extents.of_lines(verses.read(text), text)
-  waiting.map(it => Waiting {
-    contexts: [it.context],
-    letter: it.letter,
-    is_stressed: it.is_stressed,
-    hidden_at: it.extent(text, letters),
+  waiting.map(it => {
+    trace = Trace {
+      letter: it.letter,
+      is_stressed: it.is_stressed,
+      contexts: [it.context],
+      twins: [],
+      is_fresh: false,
+      sought: [],
+    }
+
+    Waiting(trace, it.extent(text, letters))
   })
 }
 

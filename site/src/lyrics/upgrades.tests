@@ -1,10 +1,5 @@
 import ../short_rows { short_rows }
 
-data Saved { lyrics: Lyrics }
-Saved is Json { is_saved = true }
-
-fn opened(saved: Str) -> Lyrics { json.decode_saved<Saved>("\{\"lyrics\":{saved}}").lyrics }
-
 // What a version would have saved. The first had no number.
 fn saved_by(version: Int, text: Str, corrections: List<Correction>) -> Text {
   number = if version == 1 { "" } else { "\"stet_version\":{version}," }
