@@ -25,7 +25,7 @@ claim never uses Psalter.set_lyrics except [
   CorrectionCount,
 ]
 
-claim never uses Psalter.restore except [undoing.retrace, top_bar.HistoryButtons]
+claim never uses Psalter.restore except [undoing.retrace]
 claim never uses Psalter.remove except [top_bar.delete_psalm]
 
 // Nothing else is saved, and no control can start the psalter afresh.

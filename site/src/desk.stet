@@ -1,7 +1,7 @@
 // The psalm that's being worked on, and every change that can be made to it. Each is saved at once.
 import storage
-import extra/undo
 import ./edits { Extent }
+import ./history { Burst }
 import ./lyrics { Lyrics }
 import ./order
 import ./pointing
@@ -9,7 +9,7 @@ import ./psalter { Psalm, Psalter, Retuning }
 import ./reading/spacing { without_hints }
 import ./reading/verses
 import ./samples
-import ./shaping { Change, Head }
+import ./shaping { Change }
 import ./syllables { Syllable }
 import ./tune { Tune }
 
@@ -18,7 +18,7 @@ live saved = storage.slot(
   "psalter",
   samples.first_psalter(),
   shows_notice: false,
-  on.outside_change: forget_history(),
+  on.outside_change: history.forget(),
 )
 
 pub live book = @saved.value
@@ -40,7 +40,7 @@ pub live pointed = pointing.point_all(@spoken, @tune)
 pub live sheet_order = order.of(verses.read(@lyrics.text))
 
 pub fn open(id: Int) {
-  if id != @open_id { forget_history() }
+  if id != @open_id { history.forget() }
   @chosen_id = id
   @last_opened.set(id)
 }
@@ -48,13 +48,13 @@ pub fn open(id: Int) {
 pub fn add(added: Psalm) { open(@saved.change(it => it.add(added))) }
 
 pub fn remove(id: Int) {
-  if id == @open_id { forget_history() }
+  if id == @open_id { history.forget() }
   @saved.change(it => it.remove(id))
 }
 
 pub fn retitle(title: Str) {
   if title == @psalm.title { return }
-  remember(:title)
+  history.remember(@psalm, :title)
   save_open((it, id) => it.retitle(id, title))
 }
 
@@ -71,7 +71,7 @@ pub fn retype(text: Str, event: TextEvent) {
   }
 
   change_lyrics(:words, it => it.retype(words, typed: typed))
-  @after_cursor = words.size - cursor
+  history.note_cursor(words.size - cursor)
 }
 
 pub fn flip_stress(syllable: Syllable) { change_lyrics(none, it => it.flip_stress(syllable)) }
@@ -91,7 +91,7 @@ pub fn shape(step: Change) {
 
 fn retune(burst: Burst?, changed: Tune, how: Retuning) {
   if changed == @tune { return }
-  remember(burst)
+  history.remember(@psalm, burst)
   save_open((it, id) => it.retune(id, changed, how))
 }
 
@@ -101,61 +101,16 @@ fn change_lyrics(burst: Burst?, make_change: fn(edit Lyrics)) {
   var changed = copy @lyrics
   make_change(edit changed)
   if changed == @lyrics { return }
-  remember(burst)
+  history.remember(@psalm, burst)
   save_open((it, id) => it.set_lyrics(id, changed))
 }
 
-fn restore(earlier: Version) {
-  save_open((it, id) => it.restore(id, earlier.psalm))
-  @after_cursor = earlier.after_cursor
-}
+// Undo and Redo put back a whole psalm, which isn't a change to remember.
+pub fn restore(version: Psalm) { save_open((it, id) => it.restore(id, version)) }
 
 // A change is worked out from the psalm that's shown, so it would erase any newer work that this
 // tab hasn't heard of. In that case it's dropped, and the newer psalm is shown.
 fn save_open(make_change: pure fn(edit Psalter, Int)) {
   (id, shown) = (@open_id, copy @psalm)
   @saved.change(it => if it.psalms.get(id) == shown { make_change(edit it, id) })
-}
-
-// Changes of one of these kinds are undone together, if they come close enough together.
-type Burst = title | words | tune_name | pitch(Head)
-const burst_gap = 1.5s
-
-// `after_cursor` is how many bytes of the words came after the last edit to them.
-data Version { psalm: Psalm, after_cursor: Size }
-
-var after_cursor: Size = 0
-live version = Version { psalm: @psalm, after_cursor: @after_cursor }
-
-var history = undo.History<Version>.new(max_steps: 200)
-var last_change: (Burst, Moment)? = none
-pub live can_undo = @history.can_undo()
-pub live can_redo = @history.can_redo()
-
-fn remember(burst: Burst?) {
-  now = Clock.now()
-  goes_on = @last_change is some((kind, at)) and burst == kind and now - at < burst_gap
-  if not goes_on { @history.record(@version) }
-  @last_change = burst.map(kind => (kind, now))
-}
-
-fn forget_history() {
-  @history.clear()
-  @last_change = none
-}
-
-// These two return the `after_cursor` of the step that's undone or redone.
-pub fn step_back() -> ignorable Size {
-  var restored = copy @version
-  undone = @after_cursor
-  if @history.undo(edit restored) { restore(restored) }
-  @last_change = none
-  undone
-}
-
-pub fn step_forward() -> ignorable Size {
-  var restored = copy @version
-  if @history.redo(edit restored) { restore(restored) }
-  @last_change = none
-  @after_cursor
 }

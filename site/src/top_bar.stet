@@ -4,6 +4,7 @@ import widgets/menus
 import ./desk
 import ./player
 import ./psalter { Psalm }
+import ./undoing { HistoryButtons }
 
 pub view TopBar(on.new_psalm) {
   <header class="top-bar">
@@ -13,27 +14,6 @@ pub view TopBar(on.new_psalm) {
     <ListenButton/>
     <button class="primary" on.click={Window.print()}><Icon name={icons.printer}/>"Print"</button>
   </header>
-}
-
-view HistoryButtons() {
-  <button
-    class="ghost icon"
-    aria-label="Undo"
-    data-tip="Undo"
-    disabled={not desk.can_undo}
-    on.click={desk.step_back()}
-  >
-    <Icon name={icons.undo_2}/>
-  </button>
-  <button
-    class="ghost icon"
-    aria-label="Redo"
-    data-tip="Redo"
-    disabled={not desk.can_redo}
-    on.click={desk.step_forward()}
-  >
-    <Icon name={icons.redo_2}/>
-  </button>
 }
 
 view ListenButton() {
