@@ -57,17 +57,17 @@ pub fn of_line(line: Line, line_index: Int, divisions: Divisions) -> List<Syllab
   claim every syllable in result { syllable.spot.line == line_index }
 
   var syllables = List<Syllable>(), steps = List<Step>()
-  as_parts = stresses_as_parts(line.words, divisions)
+  sung_as = read_hyphens(line.words, divisions)
   for index, word in line.words {
     invariant spell(syllables, line.words[..index])
 
     key = word.key()
     found =
-      of_word(word, Spot { line: line_index, word: index }, divisions.get(key), as_parts[index])
-    is_in_doubt = found.size == 1 and as_parts[index] is none and not has_mark(key, acute)
+      of_word(word, Spot { line: line_index, word: index }, divisions.get(key), sung_as[index])
+    is_in_doubt = found.size == 1 and sung_as[index] is :whole_word and not has_mark(key, acute)
     for syllable in found {
       steps.push(Step {
-        word: if is_in_doubt { key } else { "" },
+        stress: if is_in_doubt { :in_doubt(key) } else { :settled },
         is_stressed: syllable.seems_stressed,
         is_before_pause: not word.after.is_blank(),
       })
@@ -80,41 +80,48 @@ pub fn of_line(line: Line, line_index: Int, divisions: Divisions) -> List<Syllab
   syllables
 }
 
-// A word may be typed in as many hyphenated parts as it has syllables. This gives the stress of
-// each such part, and none for the line's other words.
-fn stresses_as_parts(typed: [Word], divisions: Divisions) -> List<Bool?> {
-  var found = List<Bool?>(), letters = List<Text>()
+// A word may be typed in as many hyphenated parts as it has syllables, as in "sal-va-tion". Each
+// part is then sung as one of its syllables. Any other word is estimated by itself.
+type SungAs = whole_word | one_syllable(is_stressed: Bool)
+
+// Says how each word of a line is sung.
+fn read_hyphens(typed: [Word], divisions: Divisions) -> List<SungAs> {
+  var found = List<SungAs>(), letters = List<Text>()
   for at, word in typed {
     letters.append(word.letters)
-    if at < typed.size - 1 and beside_hyphen(word.after) is some(apostrophe) {
-      if not apostrophe.is_empty() { letters.push(apostrophe) }
+
+    // An apostrophe may come with the hyphen, as in "prince-'s".
+    if at < typed.size - 1 and without_hyphen(word.after) is some(rest) and rest is "" | "'" | "’" {
+      if not rest.is_empty() { letters.push(rest) }
     } else {
-      whole = Word { before: "", letters: replace(edit letters, []) }
-      found.append(stresses_of_parts(typed[found.size..at + 1], whole, divisions))
+      joined = Word { before: "", letters: replace(edit letters, []) }
+      found.append(share_syllables(joined, typed[found.size..at + 1], divisions))
     }
   }
 
   found
 }
 
-fn stresses_of_parts(parts: [Word], whole: Word, divisions: Divisions) -> List<Bool?> {
-  if parts.size == 1 { return [none] }
-  key = whole.key()
-  sung = of_word(whole, Spot { line: 0, word: 0 }, divisions.get(key), none)
-  if sung.size != parts.size { return List.filled(parts.size, none) }
-  if has_mark(key, acute) { return parts.map(part => some(has_mark(part.key(), acute))) }
-  sung.map(it => some(it.seems_stressed))
-}
-
-// If two words are joined by a hyphen, this gives any apostrophe that's with it, as in "prince-'s".
-fn beside_hyphen(gap: Str) -> Text? {
+// What's left of the gap between two words, if it has one hyphen.
+fn without_hyphen(gap: Str) -> Text? {
   hyphen = try ["-", "\u{2010}", "\u{2011}"].first_where(it => gap.count(it) == 1)
-  rest = gap.replace(hyphen, "")
-  if rest is "" | "'" | "’" { rest } else { none }
+  gap.replace(hyphen, "")
 }
 
-// `as_part` is its stress, if it's one syllable of a hyphenated word.
-fn of_word(word: Word, spot: Spot, division: read List<Int>?, as_part: Bool?) -> List<Syllable> {
+// Gives each part one of the joined word's syllables, if there are just enough.
+fn share_syllables(joined: Word, parts: [Word], divisions: Divisions) -> List<SungAs> {
+  if parts.size == 1 { return [:whole_word] }
+  key = joined.key()
+  found = estimate(joined, divisions.get(key), :whole_word)
+  if found.pieces.size != parts.size { return List.filled(parts.size, :whole_word) }
+  if has_mark(key, acute) {
+    return parts.map(part => :one_syllable(has_mark(part.key(), acute)))
+  }
+
+  found.pieces.map(piece => :one_syllable(found.is_stressed(piece)))
+}
+
+fn of_word(word: Word, spot: Spot, division: read List<Int>?, sung_as: SungAs) -> List<Syllable> {
   claim result.first()?.from == 0 and result.last()?.to == word.letters.size
   claim every i in 1..result.size { result[i].from == result[i - 1].to }
   claim every it in result {
@@ -124,11 +131,29 @@ fn of_word(word: Word, spot: Spot, division: read List<Int>?, as_part: Bool?) ->
       and it.text == word.letters[it.from..it.to].join("")
   }
 
+  found = estimate(word, division, sung_as)
+  found.pieces.map(piece => Syllable {
+    spot,
+    from: piece.from,
+    to: piece.to,
+    vowel: vowel_in(found.spelling, piece.from, piece.to),
+    text: word.letters[piece.from..piece.to].join(""),
+    seems_stressed: found.is_stressed(piece),
+  })
+}
+
+// How a word is divided, and which of its letters are `stressed`, wherever it stands.
+data Estimate { spelling: List<u8>, pieces: List<Piece>, stressed: List<Int> }
+
+fn Estimate.is_stressed(self, piece: Piece) -> Bool {
+  @stressed.any(at => piece.from <= at < piece.to)
+}
+
+fn estimate(word: Word, division: read List<Int>?, sung_as: SungAs) -> Estimate {
   spelling = word.letters.map(letter => plain_letter(letter))
-  beats: List<Beat> = if as_part is some(is_stressed) {
-    [Beat { start: 0, is_stressed }]
-  } else {
-    words.beats(spelling)
+  beats: List<Beat> = match sung_as {
+    :whole_word => words.beats(spelling)
+    :one_syllable(is_stressed) => [Beat { start: 0, is_stressed }]
   }
 
   // A typed acute accent marks the stress, as it does in many psalters.
@@ -142,14 +167,7 @@ fn of_word(word: Word, spot: Spot, division: read List<Int>?, as_part: Bool?) ->
   }
 
   pieces = cut(word.letters, division else beats.map(beat => beat.start))
-  pieces.map(piece => Syllable {
-    spot,
-    from: piece.from,
-    to: piece.to,
-    vowel: vowel_in(spelling, piece.from, piece.to),
-    text: word.letters[piece.from..piece.to].join(""),
-    seems_stressed: stressed.any(at => piece.from <= at < piece.to),
-  })
+  Estimate { spelling, pieces, stressed }
 }
 
 fn positions(count: Size) -> List<Int> { List.filled_by(count, at => at) }

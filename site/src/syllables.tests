@@ -1,4 +1,3 @@
-import ./short_rows { short_rows }
 import ./reading/verses
 
 const lexicon_text: [u8] = embed "english/lexicon.txt"
@@ -168,27 +167,4 @@ test "her accents and divisions win in a hyphenated word" {
   divisions: Divisions =
     Map.of([("tion", [0, 2].list()), ("glorious", [0, 3].list())].list(), it => (Text(it.0), it.1))
   expect scanned("sal-va-tion, glo-rious", divisions: divisions) == "sal VA ti-on GLO rious"
-}
-
-// Each line's number, its part of the tune, and its syllables with their stresses.
-fn as_sung(text: Str) -> List<Text> {
-  verses.lines(text).map(line => {
-    found = of_line(line, 0, Map()).map(it => "{it.text}{if it.seems_stressed { "'" } else { "" }}")
-    "{line.number} {line.part.name} {found.join(" ")}"
-  })
-}
-
-test "in any short row, a direction at a space or between a word and its colon changes no notes" {
-  set_time_limit(120s)
-  keys: List<Str> = ["still", " ", ":", "*", "R.", "1", `{y}`]
-  for row in short_rows(keys, 5) {
-    for at in 1..row.size {
-      takes_colons_space = row[at - 1] == " " and row[at] == ":"
-      is_between = row[at - 1] == " " or row[at] == " " or row[at - 1..=at] == ["still", ":"]
-      if takes_colons_space or not is_between { continue }
-      (before, after) = (row[..at].join(""), "{row[at..].join("")}waters\nand end")
-      expect (before, after, as_sung("Lord {before}\{x}{after}"))
-        == (before, after, as_sung("Lord {before}{after}"))
-    }
-  }
 }

@@ -1,8 +1,12 @@
 // Estimates which words of one syllable are stressed, which depends on their neighbors in the line.
 
-// `word` is the whole word if this is its only syllable and its stress is open to doubt, and is
-// otherwise empty.
-pub data Step { word: Text, is_stressed: Bool, is_before_pause: Bool }
+// A stress is in doubt if its syllable is a whole word, with no typed accent.
+pub type Stress = settled | in_doubt(word: Text)
+
+// One syllable of a line. `is_stressed` is what it would be by itself.
+pub data Step { stress: Stress, is_stressed: Bool, is_before_pause: Bool }
+
+fn Step.is_one_of(self, words: Set<Text>) -> Bool { @stress is :in_doubt(word) and words.has(word) }
 
 fn word_set(words: Str) -> Set<Text> { Set.of(words.words().list().map(word => Text(word))) }
 
@@ -26,10 +30,10 @@ pub fn stresses(steps: [Step]) -> List<Bool> {
   // A longer word keeps its own stresses, and gains none, wherever it stands in the line.
   claim result.size == steps.size
   claim every at, step in steps {
-    if step.word.is_empty() { result[at] == step.is_stressed }
+    if step.stress is :settled { result[at] == step.is_stressed }
   }
 
-  var found = steps.map(step => step.is_stressed and not is_small(step.word))
+  var found = steps.map(step => step.is_stressed and not step.is_small())
   soften_clashes(edit found, steps)
   firm_ending(edit found, steps)
   fill_gaps(edit found, steps)
@@ -38,11 +42,12 @@ pub fn stresses(steps: [Step]) -> List<Bool> {
 
 spec fn leaves_longer_words(before: [Bool], after: [Bool], steps: [Step]) -> Bool {
   every at, step in steps {
-    if step.word.is_empty() { after.get(at) == before.get(at) }
+    if step.stress is :settled { after.get(at) == before.get(at) }
   }
 }
 
-fn is_small(word: Str) -> Bool {
+fn Step.is_small(self) -> Bool {
+  :in_doubt(word) = @stress else return false
   never_stressed.has(word) or prepositions.has(word) or objects.has(word) or light_words.has(word)
 }
 
@@ -52,7 +57,7 @@ fn soften_clashes(edit found: [Bool], steps: [Step]) {
 
   for at in reverse 1..max(steps.size - 1, 1) {
     step = steps[at]
-    if step.word.is_empty() or step.is_before_pause or holy_names.has(step.word) { continue }
+    if step.stress is :settled or step.is_before_pause or step.is_one_of(holy_names) { continue }
     if found[at + 1] and found[max(at - 2, 0)..at].has(true) { found[at] = false }
   }
 }
@@ -62,13 +67,13 @@ fn firm_ending(edit found: [Bool], steps: [Step]) {
   claim leaves_longer_words(old found, found, steps)
 
   last = steps.last() else return
-  if last.word.is_empty() { return }
+  if last.stress is :settled { return }
   end = steps.size - 1
   weak_run = end - (found.find_last_where(is_stressed => is_stressed) else -3)
-  if light_words.has(last.word) and weak_run >= 2 {
+  if last.is_one_of(light_words) and weak_run >= 2 {
     found[end] = true
   } else if weak_run >= 3 {
-    leans_back = end > 0 and objects.has(last.word) and prepositions.has(steps[end - 1].word)
+    leans_back = end > 0 and last.is_one_of(objects) and steps[end - 1].is_one_of(prepositions)
     found[end - Int(leans_back)] = true
   }
 }
@@ -78,6 +83,6 @@ fn fill_gaps(edit found: [Bool], steps: [Step]) {
   claim leaves_longer_words(old found, found, steps)
 
   for at in reverse 1..max(steps.size - 2, 1) {
-    if light_words.has(steps[at].word) and not found[at - 1..at + 2].has(true) { found[at] = true }
+    if steps[at].is_one_of(light_words) and not found[at - 1..at + 2].has(true) { found[at] = true }
   }
 }
