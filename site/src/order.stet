@@ -105,8 +105,6 @@ fn Order.add_lines(edit self, lines: [Int], kind: Kind, opens_stanza: Bool) {
     == typed_lines(old @entries) + if kind is :repeat { [] } else { lines }
 
   for at, line in lines {
-    invariant all_lines(@entries) == all_lines(old @entries) + lines[..at]
-
     above = replace(edit @below, [])
     @entries.push(Entry { line, kind, opens_stanza: opens_stanza and at == 0, above })
   }

@@ -32,7 +32,6 @@ pub fn as_signs(stretch: Str) -> Text {
   if not chars.has(':') { return stretch }
   var signed = ""
   for at, c in chars {
-    invariant letters_of(signed) == typed[..at].filter(letters.is_letter_code)
     invariant utf8_chars(signed).size == at
     invariant every i in 0..at {
       utf8_chars(signed)[i] == if is_lone_colon(typed, i) { '*' } else { typed[i] }
