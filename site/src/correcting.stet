@@ -1,8 +1,8 @@
 // What a click on a syllable does, and the dialog in which a word is divided.
 import widgets/dialog
 import ./desk
-import ./syllables { Spot, Syllable }
 import ./reading/typed_words { Word }
+import ./syllables { Spot, Syllable }
 
 pub type Tool = stress | division
 

@@ -35,8 +35,7 @@ data Correction is Json {
   // The neighbors that its word had before each deletion, since anything was last typed.
   former: List<Context> = [],
 
-  // The neighbors that it's seeking, the best first, if it has just come back. Otherwise it's
-  // settled.
+  // The neighbors that it's seeking, the best first. A settled correction has none.
   sought: List<Context> = [],
 }
 

@@ -13,12 +13,11 @@ part of lyrics
 
 const max_waiting = 500
 
-// Edits that each begin where the last one ended, as keys do. A click ends it too.
+// Edits that each begin where the last one ended, as keys do. A click ends the run.
 data Run is Json { at: Int, is_deleting: Bool }
 
 // Keys that delete a word's neighbors leave it beside scraps of words, and then beside others. So
-// an edit that starts a deletion, as the neighbors are noted, is told from those that go on with
-// it.
+// the neighbors are noted as a deletion starts, and not while there's `more_deleting`.
 type EditKind = typing | deleting | more_deleting
 
 fn kind_of(change: Edit, earlier: Str, run: Run?) -> EditKind {
@@ -34,8 +33,7 @@ fn Lyrics.follow_edit(edit self, earlier: Passage, later: Passage, change: Edit)
   // Any edit moves the letters after it, and every later step looks in the new text.
   for edit it in @waiting { it.shift(change) }
 
-  // One that leaves the sung words alone may carry a run on, but starts neither that nor a
-  // deletion.
+  // An edit that leaves the sung words alone can go on with a run or a deletion, but starts none.
   if earlier.keys == later.keys {
     @run = run.map(_ => Run { at: change.end(), is_deleting: kind is :more_deleting })
     return
